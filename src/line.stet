@@ -54,6 +54,8 @@ pub fn Line.ticket_of(self, customer_id: Str) -> Ticket? {
 // The front of the line is position 0.
 pub fn Line.position_of(self, id: Int) -> Size? { @tickets.find_where(ticket => ticket.id == id) }
 
+pub fn Line.has(self, id: Int) -> Bool { @tickets.any(ticket => ticket.id == id) }
+
 pub fn Line.join(edit self, take customer_id: Text?, now: Moment) -> Ticket {
   // A newcomer goes to the back, with an id that nobody has had.
   claim @tickets == old @tickets + [result]

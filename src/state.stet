@@ -4,8 +4,10 @@ import server/members
 import server/private_rows { Private }
 import server/saved_state
 import server/store
-import ./line { Line }
+import ../share/desks { Desk }
+import ./line { Line, Ticket }
 import ./roles { Role }
+import ./rules
 
 // A form shows the message that follows each `where`.
 pub type UserName = Text
@@ -17,10 +19,32 @@ pub type Reason = Text
 // Who has come, and why.
 pub data Request { name: UserName, reason: Reason }
 
+pub data Call { clerk_id: Text, desk: Desk, at: Moment }
+
+// A ticket that has been called, and isn't finished with.
+pub data Visit { ticket: Ticket, call: Call }
+
+pub type Outcome = served | no_show | left
+
+// A ticket that has ended. `call` is none if it never reached a desk.
+pub data Entry { ticket: Ticket, call: Call?, outcome: Outcome, ended_at: Moment }
+
+pub data EntryIndexes { customer: store.Index<Text>, ended_at: store.Index<Moment> }
+
+pub EntryIndexes is store.Indexes<Int, Entry> {
+  fn add_keys(edit self, _id: Int, entry: Entry) {
+    if entry.ticket.customer_id is some(customer_id) { @customer.add(customer_id) }
+    @ended_at.add(entry.ended_at)
+  }
+}
+
+// A ticket moves from `line` to `visits` to `log`. All but `names` are keyed by its id.
 pub type State {
   pub names: store.Table<Text, UserName> = store.Table(),  // by user id
   pub line: Line = Line(),
-  pub requests: store.Table<Int, Private<Request>> = store.Table(),  // by ticket id
+  pub requests: store.Table<Int, Private<Request>> = store.Table(),
+  pub visits: store.Table<Int, Visit> = store.Table(),
+  pub log: store.Table<Int, Entry, store.InMemory, EntryIndexes> = store.Table(),
 }
 
 pub State is store.Tables
@@ -46,18 +70,37 @@ pub State is saved_state.Stored {
   // This runs after every change, whichever mutation, job or sign-up made it. If a rule is broken,
   // nothing is saved.
   fn rules(before: State, after: State, edit tx: saved_state.Tx) {
-    State { names, line: _, requests } = after
+    tx.guard_rule("only clerks can set someone else's name", rules.sets_own_name(before, after, tx))
+    tx.guard_rule("a request keeps its owner", rules.requests_keep_owners(before, after))
 
-    only_own_name = names.all_changes(before.names, (member_id, _, _) => member_id == tx.user_id)
-    tx.guard_rule(
-      "only staff can set someone else's name",
-      only_own_name or tx.role >= Role.clerk.rank(),
-    )
+    by_clerk =
+      tx.keeps_rule("only a clerk calls or ends a visit", rules.is_by_clerk(before, after, tx))
+    proved require by_clerk
 
-    keeps_owner = requests.all_changes(before.requests, (_, old_row, new_row) => {
-      old_row is none or old_row?.owner == new_row?.owner
-    })
+    in_turn = tx.keeps_rule("whoever is called was next", rules.calls_in_turn(before, after))
+    proved require in_turn
 
-    tx.guard_rule("a request is never handed to another customer", keeps_owner)
+    once = tx.keeps_rule("no ticket is called twice", rules.calls_once(before, after))
+    proved require once
+
+    none_lost = tx.keeps_rule("no ticket vanishes", rules.loses_no_ticket(before, after))
+    proved require none_lost
   }
+
+  fn invariants(_before: State, after: State, edit checks: saved_state.Checks) {
+    checks.guard_rule("nobody holds two tickets", rules.has_one_ticket_each(after))
+    checks.guard_rule("each clerk and desk has one customer", rules.has_one_visit_each(after))
+  }
+}
+
+// ## Finding and moving tickets
+
+pub fn State.visit_where(self, is_wanted: fn(Visit) -> Bool) -> Visit? {
+  @visits.all().values().first_where(visit => is_wanted(visit))
+}
+
+// The ticket that a customer has in the line or at a desk.
+pub fn State.open_ticket_of(self, customer_id: Str) -> Ticket? {
+  @line.ticket_of(customer_id)
+    else @visit_where(visit => visit.ticket.customer_id == customer_id)?.ticket
 }

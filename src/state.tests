@@ -1,28 +1,81 @@
-// These tests break each rule in `State.rules` on purpose. The mutations never do, so nothing else
-// would notice if a rule were weakened or removed.
+// These tests break each rule on purpose. The mutations never do, so nothing else would notice if a
+// rule were weakened or removed.
 
-// Returns whether the rules let `user_id` make this edit, starting from a State in which Ann has
-// a ticket.
-fn is_allowed(user_id: Str, role: Int = 0, make_edit: fn(edit State)) -> Bool {
-  var before = State {}
-  before.requests.insert(1, request_of("ann"))
-  var after = copy before, tx = saved_state.fake_tx(user_id, Moment.epoch(), role)
-  make_edit(edit after)
-  saved_state.run_rules(before, after, edit tx)
-  tx.broken_rule is none  // It's an Error, whose text() is the rule's message, or else its name.
-}
+const noon = Moment.epoch() + 12h
 
-test "only staff can set someone else's name" {
-  expect is_allowed("ann", current => current.names.put("ann", "Ann"))
-  expect not is_allowed("bo", current => current.names.put("ann", "Ann"))
-  expect is_allowed("bo", Role.clerk.rank(), current => current.names.put("ann", "Ann"))
+// Ann's ticket, 1, is in the log. Kim has Bo's, 2, at desk 1. Cy's and Di's, 3 and 4, are in line.
+fn sample() -> State {
+  var db = State {}
+  for customer in ["ann", "bo", "cy", "di"] {
+    db.requests.insert(db.line.join(customer, noon).id, request_of(customer))
+  }
+
+  log_as(edit db, db.line.remove(0), :left)
+  seat(edit db, db.line.remove(0), "kim", 1)
+  db
 }
 
 fn request_of(owner: Str) -> Private<Request> {
   Private(owner, Request { name: "Someone", reason: "Renew a permit" })
 }
 
-test "a request is never handed to another customer" {
-  expect is_allowed("bo", current => current.requests.put(2, request_of("bo")))
-  expect not is_allowed("bo", current => current.requests.put(1, request_of("bo")))
+fn seat(edit db: State, take ticket: Ticket, clerk_id: Str, desk: Desk) {
+  db.visits.put(ticket.id, Visit { ticket, call: Call { clerk_id, desk, at: noon } })
+}
+
+fn log_as(edit db: State, take ticket: Ticket, outcome: Outcome) {
+  db.log.put(ticket.id, Entry { ticket, call: none, outcome, ended_at: noon })
+}
+
+// Returns the name of the rule that the edit breaks, if any. Lee is a clerk.
+fn broken_by(user_id: Str, make_edit: fn(edit State)) -> Text? {
+  before = sample()
+  role: Role = if user_id == "lee" { :clerk } else { :customer }
+  var after = copy before, tx = saved_state.fake_tx(user_id, noon, role.rank())
+  make_edit(edit after)
+  saved_state.run_rules(before, after, edit tx)
+  tx.broken_rule.map(rule => "{rule.text()}")
+}
+
+test "only clerks can set someone else's name" {
+  expect broken_by(each("ann", "lee"), db => db.names.put("ann", "Ann")) is none
+  expect broken_by("bo", db => db.names.put("ann", "Ann")) is not none
+}
+
+test "a request keeps its owner" {
+  expect broken_by("cy", db => db.requests.put(4, request_of("cy"))) == "a request keeps its owner"
+}
+
+test "only a clerk calls or ends a visit" {
+  expect broken_by("lee", db => seat(edit db, db.line.remove(0), "lee", 2)) is none
+  expect broken_by("cy", db => seat(edit db, db.line.remove(0), "lee", 2))
+    == "only a clerk calls or ends a visit"
+}
+
+test "whoever is called was next" {
+  expect broken_by("lee", db => seat(edit db, db.line.remove(1), "lee", 2))
+    == "whoever is called was next"
+}
+
+test "a ticket can't be called and stay in the line" {
+  expect broken_by("lee", db => seat(edit db, db.line.tickets[0], "lee", 2))
+    == "no ticket is called twice"
+}
+
+test "no ticket vanishes" {
+  expect broken_by("lee", db => { _ = db.line.remove(0) }) == "no ticket vanishes"
+  expect broken_by("lee", db => db.visits.remove(2)) == "no ticket vanishes"
+  expect broken_by("lee", db => db.log.remove(1)) == "no ticket vanishes"
+}
+
+test "nobody holds two tickets" {
+  expect broken_by("ann", db => { _ = db.line.join("ann", noon) }) is none
+  holder = each("bo", "cy")
+  expect broken_by(holder, db => { _ = db.line.join(holder, noon) }) == "nobody holds two tickets"
+}
+
+test "each clerk and desk has one customer" {
+  (clerk_id, desk) = each(("kim", 2), ("lee", 1))
+  expect broken_by("lee", db => seat(edit db, db.line.remove(0), clerk_id, desk))
+    == "each clerk and desk has one customer"
 }

@@ -9,7 +9,7 @@ pub type Reason = state.Reason
 
 // Returns the new ticket's number.
 export mutation join(user: User, edit db: State, edit tx: Tx, reason: Reason) -> Int {
-  if db.line.ticket_of(user.id) is some(held) {
+  if db.open_ticket_of(user.id) is some(held) {
     fail calls.invalid("You already have ticket {held.number}.")
   }
 

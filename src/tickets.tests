@@ -1,8 +1,16 @@
-import server/scenarios { anonymous, kill, start }
+import server/scenarios { TestClient, anonymous, kill, start }
 import ./account { joined }
 import ./main { play }
 
 with scenarios
+
+// Returns a new customer who has taken a ticket. On a new server, ids and numbers both count
+// from 1.
+pub fn in_line(name: Str) -> TestClient {
+  customer = joined(name)
+  _ = customer.send(Server.tickets.join("Permit for {name}"))
+  customer
+}
 
 test "tickets are numbered in order of arrival, and nobody gets a second" {
   play(() => {

@@ -1,0 +1,39 @@
+// What a clerk does at their desk. Every export here takes `Staff`, so customers are refused.
+import calls
+import server/backend { Staff, Tx }
+import ../share/desks { Desk }
+import ./account
+import ./state { Call, Entry, Outcome, State, Visit }
+
+// The clerk doesn't name a ticket, since their screen may be behind. Changes are made one at a
+// time, so of two clerks who call at once, the second gets whoever is next after the first's.
+// Returns the ticket's id.
+export mutation call_next(clerk: Staff, edit db: State, edit tx: Tx, desk: Desk) -> Int {
+  if db.visit_where(visit => visit.call.clerk_id == clerk.id) is some(own) {
+    fail calls.invalid("Finish with ticket {own.ticket.number} first.")
+  }
+
+  if db.visit_where(visit => visit.call.desk == desk) is some(other) {
+    colleague = account.name_of(db, other.call.clerk_id)
+    fail calls.invalid("{colleague} is serving someone at desk {desk}. Choose another desk.")
+  }
+
+  ticket = db.line.take_next() else fail calls.invalid("Nobody is here to call right now.")
+  db.visits.insert(ticket.id, Visit { ticket, call: Call { clerk_id: clerk.id, desk, at: tx.now } })
+  ticket.id
+}
+
+export mutation finish(_clerk: Staff, edit db: State, edit tx: Tx, id: Int) {
+  end_visit(edit db, id, :served, tx.now)
+}
+
+export mutation mark_no_show(_clerk: Staff, edit db: State, edit tx: Tx, id: Int) {
+  end_visit(edit db, id, :no_show, tx.now)
+}
+
+// Any clerk may end any visit, so that a colleague who has gone home doesn't block a desk.
+fn end_visit(edit db: State, id: Int, outcome: Outcome, now: Moment) {
+  visit = db.visits.get(id) else fail calls.invalid("That ticket isn't at a desk now.")
+  db.visits.remove(id)
+  db.log.insert(id, Entry { ticket: visit.ticket, call: visit.call, outcome, ended_at: now })
+}

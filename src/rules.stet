@@ -1,0 +1,65 @@
+// The conditions that state.stet holds every change to. The order of the line is in line.stet.
+import server/saved_state { Tx }
+import ./roles { Role }
+import ./state { State }
+
+fn is_clerk(tx: Tx) -> Bool { tx.role >= Role.clerk.rank() }
+
+pub fn sets_own_name(before: State, after: State, tx: Tx) -> Bool {
+  is_clerk(tx) or after.names.all_changes(before.names, (id, _, _) => id == tx.user_id)
+}
+
+// A request's owner decides who may read it.
+pub fn requests_keep_owners(before: State, after: State) -> Bool {
+  after.requests.all_changes(before.requests, (_, old_row, new_row) => {
+    old_row is none or old_row?.owner == new_row?.owner
+  })
+}
+
+pub fn is_by_clerk(before: State, after: State, tx: Tx) -> Bool {
+  is_clerk(tx) or after.visits.all_changes(before.visits, (_, _, _) => false)
+}
+
+pub fn calls_in_turn(before: State, after: State) -> Bool {
+  next = before.line.tickets.first_where(ticket => ticket.errand is none)
+  after.visits.all_changes(before.visits, (id, _, visit) => {
+    visit is none or (visit?.ticket == next and next?.id == id)
+  })
+}
+
+// A call takes its ticket out of the line, only new tickets enter that, and a visit can end but
+// can't be handed on. So two clerks never have the same ticket.
+pub fn calls_once(before: State, after: State) -> Bool {
+  leaves_line = after.visits.all_changes(before.visits, (id, old_visit, new_visit) => {
+    new_visit is none or (old_visit is none and before.line.has(id) and not after.line.has(id))
+  })
+
+  never_returns = after.line.last_id >= before.line.last_id
+    and after.line.tickets.all(
+      ticket => ticket.id > before.line.last_id or before.line.has(ticket.id)
+    )
+
+  leaves_line and never_returns
+}
+
+pub fn loses_no_ticket(before: State, after: State) -> Bool {
+  before.line.tickets.all(ticket => is_somewhere(after, ticket.id))
+    and after.visits.all_changes(before.visits, (id, _, _) => is_somewhere(after, id))
+    and after.log.all_old_rows(before.log, _ => false)
+}
+
+fn is_somewhere(db: State, id: Int) -> Bool {
+  db.line.has(id) or db.visits.has(id) or db.log.has(id)
+}
+
+pub fn has_one_ticket_each(db: State) -> Bool {
+  open_tickets = db.line.tickets + db.visits.all().map(row => row.value().ticket)
+  are_distinct(open_tickets.filter_map(ticket => copy ticket.customer_id))
+}
+
+pub fn has_one_visit_each(db: State) -> Bool {
+  calls = db.visits.all().map(row => row.value().call)
+  are_distinct(calls.map(call => copy call.clerk_id)) and are_distinct(calls.map(call => call.desk))
+}
+
+fn are_distinct<T: Key + Copy + Owned>(values: [T]) -> Bool { Set.of(values).size == values.size }
