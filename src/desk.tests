@@ -1,10 +1,17 @@
 import tasks
-import server/scenarios
+import server/scenarios { TestClient }
 import ./main { play }
 import ./people { clerk }
 import ./tickets { in_line }
 
 with scenarios
+
+// Calls the next person to desk 1, finishes their visit, and returns their ticket's id.
+pub fn serve_next(clerk: TestClient) -> Int {
+  id = clerk.send(Server.desk.call_next(1))
+  clerk.send(Server.desk.finish(id))
+  id
+}
 
 test "a clerk calls people in order, and has to end one visit before the next" {
   play(() => {

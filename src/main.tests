@@ -1,4 +1,5 @@
 // Scenes run the real main on a simulated network, disk and clock.
+import time
 import server/scenarios
 import ./account { joined }  // so that stet eval has it
 
@@ -14,3 +15,10 @@ pub fn play(scene: fn()) {
 
   scenarios.run(main, settings: settings, scene)
 }
+
+// A time such as "09:30" on the day of a scene, which begins just after 09:00 UTC.
+pub fn at(time_of_day: Str) -> Moment {
+  time.parse("2027-03-01T{time_of_day}:00Z") else panic("that isn't a time of day")
+}
+
+pub fn wait_until(time_of_day: Str) { scenarios.wait(at(time_of_day) - Clock.now()) }

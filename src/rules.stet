@@ -1,5 +1,6 @@
 // The conditions that state.stet holds every change to. The order of the line is in line.stet.
 import server/saved_state { Tx }
+import ./line { Ticket }
 import ./roles { Role }
 import ./state { State }
 
@@ -18,6 +19,17 @@ pub fn requests_keep_owners(before: State, after: State) -> Bool {
 
 pub fn is_by_clerk(before: State, after: State, tx: Tx) -> Bool {
   is_clerk(tx) or after.visits.all_changes(before.visits, (_, _, _) => false)
+}
+
+// Clerks hold the paper tickets, and may also take anyone's out of the line.
+pub fn is_by_holder(before: State, after: State, tx: Tx) -> Bool {
+  (was, now) = (before.line.tickets, after.line.tickets)
+  now.all(ticket => holds(tx, ticket) or was.has(ticket))
+    and (is_clerk(tx) or was.all(ticket => holds(tx, ticket) or now.has(ticket)))
+}
+
+fn holds(tx: Tx, ticket: Ticket) -> Bool {
+  if ticket.customer_id is some(customer_id) { customer_id == tx.user_id } else { is_clerk(tx) }
 }
 
 pub fn calls_in_turn(before: State, after: State) -> Bool {

@@ -77,6 +77,12 @@ pub State is saved_state.Stored {
       tx.keeps_rule("only a clerk calls or ends a visit", rules.is_by_clerk(before, after, tx))
     proved require by_clerk
 
+    by_holder = tx.keeps_rule(
+      "only its holder changes a waiting ticket",
+      rules.is_by_holder(before, after, tx),
+    )
+    proved require by_holder
+
     in_turn = tx.keeps_rule("whoever is called was next", rules.calls_in_turn(before, after))
     proved require in_turn
 
@@ -103,4 +109,9 @@ pub fn State.visit_where(self, is_wanted: fn(Visit) -> Bool) -> Visit? {
 pub fn State.open_ticket_of(self, customer_id: Str) -> Ticket? {
   @line.ticket_of(customer_id)
     else @visit_where(visit => visit.ticket.customer_id == customer_id)?.ticket
+}
+
+pub fn State.end_in_line(edit self, position: Size, outcome: Outcome, now: Moment) {
+  ticket = @line.remove(position)
+  @log.insert(ticket.id, Entry { ticket, call: none, outcome, ended_at: now })
 }

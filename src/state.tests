@@ -1,5 +1,6 @@
 // These tests break each rule on purpose. The mutations never do, so nothing else would notice if a
 // rule were weakened or removed.
+import ./line { Errand }
 
 const noon = Moment.epoch() + 12h
 
@@ -50,6 +51,15 @@ test "only a clerk calls or ends a visit" {
   expect broken_by("lee", db => seat(edit db, db.line.remove(0), "lee", 2)) is none
   expect broken_by("cy", db => seat(edit db, db.line.remove(0), "lee", 2))
     == "only a clerk calls or ends a visit"
+}
+
+test "only its holder changes a waiting ticket" {
+  (errand, rule) =
+    (Errand { left_at: noon, back_at: noon + 1h }, "only its holder changes a waiting ticket")
+  expect broken_by("cy", db => db.line.step_out(0, errand)) is none
+  expect broken_by(each("di", "lee"), db => db.line.step_out(0, errand)) == rule
+  expect broken_by("di", db => db.end_in_line(0, :left, noon)) == rule
+  expect broken_by("di", db => { _ = db.line.join(none, noon) }) == rule
 }
 
 test "whoever is called was next" {

@@ -2,6 +2,7 @@
 import calls
 import server/backend { Tx, User }
 import server/private_rows { Private }
+import ./access
 import ./line
 import ./state { Request, State }
 
@@ -21,4 +22,8 @@ export mutation join(user: User, edit db: State, edit tx: Tx, reason: Reason) ->
   ticket = db.line.join(user.id, tx.now)
   db.requests.insert(ticket.id, Private(user.id, Request { name, reason }))
   ticket.number
+}
+
+export mutation leave(user: User, edit db: State, edit tx: Tx, id: Int) {
+  db.end_in_line(access.held_position(db, user, id), :left, tx.now)
 }

@@ -1,0 +1,32 @@
+// Who may see and do what. Queries and mutations get other people's rows from these functions, and
+// don't test the user themselves.
+import calls
+import server/backend { User }
+import ./roles { Role }
+import ./state { State }
+
+fn is_clerk(user: User) -> Bool { user.role >= Role.clerk.rank() }
+
+// Returns a ticket's position in the line, if the user may step out, come back or leave with it.
+// That's its holder, or a clerk if it's a paper ticket.
+pub fn held_position(db: State, user: User, id: Int) -> Size {
+  claim if succeeds {
+    db.line.tickets.get(result) is some(held)
+      and held.id == id
+      and (held.customer_id == user.id or (held.customer_id is none and user.role >= 1))
+  }
+
+  if db.line.position_of(id) is some(position) {
+    holder = db.line.tickets[position].customer_id
+    if holder == user.id or (holder is none and is_clerk(user)) { return position }
+    if is_clerk(user) {
+      fail calls.forbidden("Only the customer can do that with their ticket.")
+    }
+  }
+
+  if db.visits.get(id) is some(visit) and visit.ticket.customer_id == user.id {
+    fail calls.invalid("You've just been called to desk {visit.call.desk}.")
+  }
+
+  fail calls.not_found("That ticket is no longer in the line.")
+}
