@@ -1,19 +1,60 @@
 // What the screens share.
+import icons { Icon }
+import router
+import widgets/dialog
+import widgets/toasts
+import ../../src/account
 import ./sign_in { SignInAgain }
 
-// Goes around every screen.
+// Goes around every screen but the public one.
 pub view Layout(children: view()) {
   <title>"Step Out of Line"</title>
   if Server.session_ended { <SignInAgain/> }
 
-  // Put any header in here too. An invisible screen keeps its typing and its scroll position.
-  <div class.signed-out={Server.session_ended}>
-    <main class="flow narrow">children()</main>
-  </div>
+  // An invisible screen keeps its typing and its scroll position.
+  <div class.signed-out={Server.session_ended}>children()</div>
+  <dialog.ConfirmDialog/>
+  <toasts.ToastList/>
 
   // The last title wins, and the screen's may be private.
   if Server.session_ended { <title>"Sign in again"</title> }
 }
+
+// Goes around the screens that need an account.
+pub view Shell(children: view()) in Layout {
+  live name = await Server.account.my_name()
+  live is_staff = await Server.account.is_staff()
+
+  task live { await Server.follow_changes() }
+
+  <div class="shell">
+    <header>
+      <a class="brand" href="/"><Icon name={icons.footprints}/>"Step Out of Line"</a>
+      <nav>
+        if @is_staff {
+          <NavLink path="people"><Icon name={icons.users}/>"People"</NavLink>
+        }
+        <NavLink path=""><Icon name={icons.ticket}/>"My ticket"</NavLink>
+        <NavLink path="screen"><Icon name={icons.tv}/>"Screen"</NavLink>
+        <NavLink path="account"><Icon name={icons.user}/>"Account"</NavLink>
+      </nav>
+      <div class="row">
+        <span class="muted wide-only">{@name}</span>
+        <button class="ghost" on.click={Server.sign_out("/")}>"Sign out"</button>
+      </div>
+    </header>
+    children()
+  </div>
+}
+
+view NavLink(path: Str, children: view()) {
+  <a href="/{path}" aria-current={if (router.segments().first() else "") == path { "page" }}>
+    children()
+  </a>
+}
+
+// Goes around a short screen that visitors may see.
+pub view Narrow(children: view()) in Layout { <main class="flow narrow">children()</main> }
 
 // An input and its label. If what's typed is refused, Stet puts the reason after the label, inside
 // the div.
