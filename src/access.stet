@@ -2,10 +2,23 @@
 // don't test the user themselves.
 import calls
 import server/backend { User }
+import server/private_rows
 import ./roles { Role }
-import ./state { State }
+import ./state { Request, State }
 
 fn is_clerk(user: User) -> Bool { user.role >= Role.clerk.rank() }
+
+// This is the only way to read the reason for a visit, as main.stet claims.
+pub fn request(db: State, user: User, id: Int) -> Request {
+  // It answers a clerk and the customer, and nobody else.
+  claim succeeds
+    == (db.requests.row(id) is some(row)
+      and (row.owner == user.id or user.role >= Role.clerk.rank()))
+
+  stored = db.requests.get(id) else fail calls.not_found()
+  reader = private_rows.read_as(if is_clerk(user) { stored.owner } else { user.id })
+  stored.read(reader) else fail calls.not_found()
+}
 
 // Returns a ticket's position in the line, if the user may step out, come back or leave with it.
 // That's its holder, or a clerk if it's a paper ticket.
@@ -13,7 +26,8 @@ pub fn held_position(db: State, user: User, id: Int) -> Size {
   claim if succeeds {
     db.line.tickets.get(result) is some(held)
       and held.id == id
-      and (held.customer_id == user.id or (held.customer_id is none and user.role >= 1))
+      and (held.customer_id == user.id
+        or (held.customer_id is none and user.role >= Role.clerk.rank()))
   }
 
   if db.line.position_of(id) is some(position) {

@@ -2,12 +2,14 @@ import server/access_test { Customer }
 import server/scenarios { anonymous }
 import server/two_worlds
 import ./account { joined, signed_in }
-import ./main { play }
-import ./people { invited }
+import ./main { at, play }
+import ./people { clerk, invited }
+import ./tickets { in_line }
+import ./errands
+import ./desk
 
-// This fails if a user can see or change what's another's, or use what's only for staff. It finds
-// each export by itself, so keep it when you replace the example. If the app is meant to share
-// something, list that here.
+// This fails if a customer can see or change what's another's, or use what's only for clerks. It
+// finds each export by itself.
 test "each route keeps users apart" with scenarios {
   set_time_limit(5m)
   access_test.run(play, set_up_users, [
@@ -18,10 +20,28 @@ test "each route keeps users apart" with scenarios {
   ])
 }
 
-// The test above lets a `:shared` route send anything. This one plays a scene twice, changing only
-// a secret, and fails if any route then sends an outsider something different. Copy it for each
-// thing that your app hides, such as a private title or a bid.
-test "only staff can tell what a member's email address is" with scenarios {
+// This plays a scene twice, changing only a secret, and fails if any route then sends an outsider
+// something different.
+test "only clerks and the customer can tell the reason for a visit" with scenarios {
+  set_time_limit(5m)
+  (is_called, is_finished) = each((false, false), (true, false), (true, true))
+  two_worlds.run(play, worlds => {
+    (ann, kim) = (joined("ann"), clerk("kim"))
+    bo = in_line("bo")
+    bo.send(Server.errands.step_out(1, at("09:30")))
+    _ = worlds.secretly_either(
+      owner: ann,
+      outsiders: [bo, anonymous()],
+      () => ann.post_call(Server.tickets.join("Register a birth")),
+      () => ann.post_call(Server.tickets.join("Appeal against an eviction")),
+    )
+
+    if is_called { _ = kim.send(Server.desk.call_next(1)) }
+    if is_finished { kim.send(Server.desk.finish(2)) }
+  })
+}
+
+test "only clerks can tell what a customer's email address is" with scenarios {
   set_time_limit(5m)
   two_worlds.run(play, worlds => {
     (admin, (bo, _)) = (signed_in("admin"), invited("bo"))
@@ -45,13 +65,16 @@ const only_for_admins = """
 fn set_up_users(name: Str) -> Customer {
   (user, signed_out, admin) = (joined(name), joined("old-{name}"), signed_in("admin"))
   expect signed_out.post("/_calls/sign_out", "").status() == 204
-  ((clerk, _), (leaver, leaver_id)) =
+  ((colleague, _), (leaver, leaver_id)) =
     (invited("clerk-{name}", :clerk), invited("left-{name}", :clerk))
+  id = user.send(Server.tickets.join("Permit for {name}"))
+  user.send(Server.errands.step_out(id, at("10:30")))
+  _ = user.send(Server.errands.come_back(id))
   Customer {
     people: [user],
-    staff: [copy admin, copy clerk],  // They may see every user's data.
+    staff: [copy admin, copy colleague],  // They may see every user's data.
     staff_only: ["/_calls/desk/*", "/_calls/people/*"],
-    refused: [(signed_out, "/_calls/account/my_name"), (clerk, only_for_admins)],
+    refused: [(signed_out, "/_calls/account/my_name"), (colleague, only_for_admins)],
     leavers: [(leaver, admin.new_call(Server.people.set_disabled(leaver_id, true)))],
   }
 }

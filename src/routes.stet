@@ -8,6 +8,7 @@ import ./desk
 import ./errands
 import ./people
 import ./reset
+import ./standing
 import ./state { database }
 import ./tickets
 
@@ -26,6 +27,7 @@ pub fn add(edit router: backend.Router) {
   errands.add_routes(edit router)
   people.add_routes(edit router)
   reset.add_routes(edit router)
+  standing.add_routes(edit router)
   tickets.add_routes(edit router)
   backend.add_sign_out(edit router, database)
   router.background(() => account_mail.send_codes(database))

@@ -1,0 +1,79 @@
+// Where a customer stands: all that their own screen shows.
+import time
+import server/backend { Now, User }
+import ../share/forecast { Place }
+import ./access
+import ./board { places_of }
+import ./line { Ticket }
+import ./pace
+import ./state { State }
+
+pub type Outcome = state.Outcome
+
+// `went_ahead` has the numbers of the later arrivals who have been called since they left.
+pub data Away { back_at: Moment, went_ahead: List<Int> }
+
+// `minute` is the server's time. Screens count down by it, since a phone's clock may be wrong.
+pub data Waiting {
+  ahead: List<Place>,
+  behind: List<Place>,
+  away: Away?,
+  places_lost: Int,
+  time_per_call: time.Milliseconds,
+  minute: Moment,
+}
+
+pub type Stage = waiting(Waiting) | called(desk: Int) | ended(Outcome)
+
+pub data OwnTicket { id: Int, number: Int, reason: Text, joined_at: Moment, stage: Stage }
+
+// For this long, someone whose ticket has ended is told how.
+const ending_shown_for = 4h
+
+export query mine(user: User, db: State, now: Now) -> OwnTicket? {
+  (ticket, stage) = try latest_ticket(db, user.id, now)
+  OwnTicket {
+    id: ticket.id,
+    number: ticket.number,
+    reason: access.request(db, user, ticket.id).reason,
+    joined_at: ticket.joined_at,
+    stage,
+  }
+}
+
+fn latest_ticket(db: State, customer_id: Str, now: Moment) -> (Ticket, Stage)? {
+  if db.line.tickets.find_where(ticket => ticket.customer_id == customer_id) is some(position) {
+    return (db.line.tickets[position], :waiting(waiting_at(db, position, now)))
+  }
+
+  if db.visit_where(it => it.ticket.customer_id == customer_id) is some(visit) {
+    return (visit.ticket, :called(visit.call.desk))
+  }
+
+  entry = (try db.log.all_with_key(it => it.customer, customer_id).reversed().first()).value()
+  if now - entry.ended_at > ending_shown_for { return none }
+  (entry.ticket, :ended(entry.outcome))
+}
+
+fn waiting_at(db: State, position: Size, now: Moment) -> Waiting {
+  tickets = db.line.tickets
+  own = tickets[position]
+  Waiting {
+    ahead: places_of(tickets[..position]),
+    behind: places_of(tickets[position + 1..]),
+    away: own.errand.map(errand => Away {
+      back_at: errand.back_at,
+      went_ahead: later_arrivals_called(db, own.id, errand.left_at),
+    }),
+    places_lost: own.places_lost,
+    time_per_call: pace.time_per_call(db, now),
+    minute: now.round_down(1m),
+  }
+}
+
+fn later_arrivals_called(db: State, id: Int, since: Moment) -> List<Int> {
+  ended =
+    db.log.all().after(id).values().filter(entry => entry.call is some(call) and call.at >= since)
+  at_desks = db.visits.all().after(id).values().filter(visit => visit.call.at >= since)
+  (ended.map(entry => entry.ticket.number) + at_desks.map(visit => visit.ticket.number)).sorted()
+}
