@@ -8,6 +8,14 @@
   --ticket-ink: #2b2103;
 }
 
+button.big { width: 100%; min-height: 3.25rem; font-size: 1.1rem; font-weight: 600 }
+.hint { display: flex; align-items: center; gap: .4rem; color: var(--muted-foreground); font-size: .85rem }
+
+.customer { max-width: 58rem }
+.joining { width: 100%; max-width: 30rem; margin-inline: auto; gap: 1.5rem }
+.details { gap: 1.75rem }
+.details .stack { gap: .6rem }
+
 .sign-in { width: 100%; max-width: 24rem; margin-inline: auto }
 .signed-out { visibility: hidden }
 .sign-in-again { width: 26rem; border: 0; background: none; box-shadow: none }

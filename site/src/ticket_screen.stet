@@ -1,18 +1,22 @@
-// The customer's screen.
-import ../../src/tickets
-import ./layout { Field, Shell }
+// The customer's screen, which follows their ticket from joining to the end of the visit.
+import ../../src/standing
+import ./joining { Joining }
+import ./layout { Shell }
+import ./ticket_card { TicketCard }
+import ./waiting { WaitingHere }
 
 view TicketScreen() at "/" in Shell {
-  var number: Int? = none
+  live mine = await Server.standing.mine()
 
-  <main class="flow narrow">
-    if @number is some(number) {
-      <p role="status">"You have ticket {number}."</p>
+  <main class="flow customer">
+    if @mine is some(ticket) and ticket.stage is :waiting(waiting) {
+      <WaitingHere ticket={ticket} waiting={waiting}/>
+    } else if @mine is some(ticket) and ticket.stage is :called(desk) {
+      <TicketCard ticket={ticket} look={:called} headline="Go to desk {desk}">
+        "It's your turn."
+      </TicketCard>
     } else {
-      <form on.submit={@number = await Server.tickets.join(form)}>
-        <Field label="What do you need?" name="reason" required/>
-        <button class="primary">"Take a ticket"</button>
-      </form>
+      <Joining last={@mine}/>
     }
   </main>
 }

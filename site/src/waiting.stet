@@ -1,0 +1,64 @@
+// What a customer sees while they wait in the room.
+import widgets/dialog
+import ../../share/forecast
+import ../../src/standing { OwnTicket, Waiting }
+import ../../src/tickets
+import ./stubs { Stubs }
+import ./ticket_card { TicketCard }
+import ./wording
+
+pub view WaitingHere(ticket: OwnTicket, waiting: Waiting) {
+  live out_count = waiting.ahead.count(place => not place.is_here)
+  live is_next = @out_count == waiting.ahead.size
+  live headline: Text = if @is_next { "You're next" } else { "{waiting.ahead.size} ahead of you" }
+
+  <div class="columns">
+    <div class="stack">
+      <TicketCard ticket={ticket} look={:here} headline={@headline}>
+        if not @is_next {
+          "{wording.estimate(forecast.wait_behind(waiting.ahead, waiting.time_per_call))} to go."
+        } else if @out_count > 0 {
+          "Unless someone ahead of you comes back first."
+        } else {
+          "Stay close to the desks."
+        }
+      </TicketCard>
+    </div>
+    <div class="stack details">
+      if waiting.places_lost > 0 {
+        <p class="alert warning">
+          "You moved back {wording.places(waiting.places_lost)} for returning late."
+        </p>
+      }
+      <Ahead waiting={waiting}/>
+      <LeaveButton ticket={ticket}/>
+    </div>
+  </div>
+}
+
+pub view Ahead(waiting: Waiting) {
+  <div class="stack">
+    <h2>"Ahead of you"</h2>
+    <Stubs label="Ahead of you" places={waiting.ahead} empty="Nobody. You're at the front."/>
+    if waiting.ahead.any(place => not place.is_here) {
+      <p class="hint">"A dashed ticket has stepped out, and is passed over until it's back."</p>
+    }
+  </div>
+}
+
+pub view LeaveButton(ticket: OwnTicket) {
+  fn leave() {
+    id = ticket.id
+    is_sure = await dialog.confirm(
+      "Give up ticket {ticket.number}?",
+      detail: "If you join again, you'll start at the back.",
+      accept: "Give it up",
+      decline: "Keep it",
+      is_destructive: true,
+    )
+
+    if is_sure { await Server.tickets.leave(id) }
+  }
+
+  <div><button class="link" on.click={await leave()}>"Leave the line"</button></div>
+}

@@ -1,0 +1,88 @@
+// The customer's screen.
+import test_tabs { BrowserTab, css, open_tab }
+import server/scenarios { wait }
+import ./account { join_by_form, joined }
+import ./board { stubs }
+import ./desk
+import ./errands
+import ./main { at, play }
+import ./people { clerk }
+import ./tickets { in_line }
+
+with scenarios
+
+// What the bottom of their ticket says.
+pub fn news(tab: BrowserTab) -> List<Text> { tab.texts(css(".news > *")) }
+
+test "a newcomer signs up, takes a ticket, moves up, is called and is thanked" with test_tabs {
+  play(() => {
+    (kim, ann, _, _) = (clerk("kim"), in_line("ann"), in_line("bo"), in_line("cy"))
+    ann.send(Server.errands.step_out(1, at("10:00")))
+    tab = open_tab("/")
+    join_by_form(tab, "di")
+    expect tab.texts(css("dd")) == ["3", "About 15 min"]
+    tab.type("What do you need?", "Replace a lost card")
+    tab.click("Take a ticket")
+    expect tab.texts(css("h1")) == ["Your ticket 4"] and tab.is_visible("Replace a lost card")
+    expect news(tab) == ["3 ahead of you", "About 15 min to go."]
+    expect stubs(tab, "Ahead of you") == ["1 (out)", "2", "3"]
+
+    _ = kim.send(Server.desk.call_next(6))
+    wait(2m)
+    kim.send(Server.desk.finish(2))
+    wait(2s)
+    expect news(tab) == ["2 ahead of you", "About 4 min to go."]
+    _ = desk.serve_next(kim)
+    wait(2s)
+    expect news(tab) == ["You're next", "Unless someone ahead of you comes back first."]
+    _ = kim.send(Server.desk.call_next(6))
+    wait(2s)
+    expect news(tab)[0] == "Go to desk 6" and tab.title() == "Go to desk 6 · Ticket 4"
+    kim.send(Server.desk.finish(4))
+    wait(2s)
+    expect tab.is_visible("Ticket 4: Your visit is finished. Thank you for waiting.")
+  })
+}
+
+test "a reason that's blank or too long is explained" with test_tabs {
+  play(() => {
+    tab = joined("ann").open_tab("/")
+    tab.type("What do you need?", each(" ", "x".repeat(141)))
+    tab.click("Take a ticket")
+    expect tab.is_visible("Say what you need, in up to 140 characters.")
+  })
+}
+
+test "one ticket is issued, whatever the network does" with test_tabs {
+  play(() => {
+    tab = joined("ann").open_tab("/")
+    tab.type("What do you need?", "Pay a fine")
+    tab.set_network(each(:lost_request(1), :lost_reply(1), :repeat(5s)))
+    tab.click("Take a ticket")
+    wait(45s)
+    expect tab.texts(css("h1")) == ["Your ticket 1"]
+      and not tab.has_text(css("body"), "already have")
+  })
+}
+
+test "a customer is asked before they leave, and is told how their latest ticket ended"
+    with test_tabs {
+  play(() => {
+    (kim, ann) = (clerk("kim"), in_line("ann"))
+    tab = ann.open_tab("/")
+    tab.click("Leave the line")
+    tab.click("Keep it")
+    expect tab.texts(css("h1")) == ["Your ticket 1"]
+    tab.click("Leave the line")
+    tab.click("Give it up")
+    expect tab.is_visible("Ticket 1: You've left the line.")
+
+    _ = ann.send(Server.tickets.join("Pay a fine"))
+    kim.send(Server.desk.mark_no_show(kim.send(Server.desk.call_next(1))))
+    wait(2s)
+    expect tab.has_text(css(".alert"), "Ticket 2: We missed you")
+    tab.close()
+    wait(5h)
+    expect ann.send(Server.standing.mine()) is none
+  })
+}
