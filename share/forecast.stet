@@ -7,6 +7,39 @@ pub fn wait_behind(ahead: [Place], time_per_call: Duration) -> Duration {
   time_per_call * (ahead.count(place => place.is_here) + 1)
 }
 
+// Anyone who is behind you may be called while you're out. These are the same people, divided by
+// whether their turn is likely to come in that time.
+pub data Overtakers { likely: List<Place> = [], possible: List<Place> = [] }
+
+pub fn overtakers(
+  ahead: [Place],
+  behind: [Place],
+  time_per_call: Duration,
+  time_out: Duration,
+) -> Overtakers {
+  // However wrong the estimate is, nobody who could go ahead is left out.
+  claim is_permutation(result.likely + result.possible, behind)
+
+  var found = Overtakers {}, next_turn = wait_behind(ahead, time_per_call)
+  for place in behind {
+    if place.is_here and next_turn < time_out {
+      found.likely.push(place)
+      next_turn += time_per_call
+    } else {
+      found.possible.push(place)
+    }
+  }
+
+  found
+}
+
+test "those behind you take the turns that come before you're back, if they're here" {
+  places = List.filled_by(6, i => Place { number: i + 1, is_here: i + 1 != 4 })
+  (ahead, behind) = (places[..1], places[2..])
+  expect overtakers(ahead, behind, 5m, 10m).likely == []
+  expect overtakers(ahead, behind, 5m, 20m).likely.map(place => place.number) == [3, 5]
+}
+
 test "only those who are here add to a wait" {
   ahead = [Place { number: 1, is_here: false }, Place { number: 2, is_here: true }]
   expect wait_behind(ahead, 4m) == 8m

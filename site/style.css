@@ -14,6 +14,7 @@ button.big { width: 100%; min-height: 3.25rem; font-size: 1.1rem; font-weight: 6
 .customer { max-width: 58rem }
 .joining { width: 100%; max-width: 30rem; margin-inline: auto; gap: 1.5rem }
 .details { gap: 1.75rem }
+.details h3 { color: var(--muted-foreground); font-size: .9rem }
 .details .stack { gap: .6rem }
 
 .sign-in { width: 100%; max-width: 24rem; margin-inline: auto }

@@ -1,9 +1,13 @@
 import tasks
+import test_tabs { css }
 import server/scenarios { TestClient, kill, start, wait }
+import ./board { stubs }
 import ./desk { serve_next }
 import ./main { at, play, wait_until }
 import ./people { clerk }
+import ./standing { news }
 import ./tickets { in_line }
+import ./account
 
 with scenarios
 
@@ -90,5 +94,76 @@ test "someone who steps out just as they're called is either out or called, and 
       expect replies.count(reply => reply.status() == 200) == 1
       expect replies[0].status() == 200 or replies[0].contains("just been called to desk 4")
     })
+  })
+}
+
+// ## Through the page
+
+test "a customer sees who may go ahead, then who did, and returns to their place" with test_tabs {
+  play(() => {
+    (kim, _, bo) = (clerk("kim"), in_line("ann"), in_line("bo"))
+    for name in ["cy", "di", "ed"] { _ = in_line(name) }
+    tab = bo.open_tab("/")
+
+    // At five minutes a call, 1 goes at 9:05, 3 at 9:10, 4 at 9:15 and 5 at 9:20.
+    expect stubs(tab, "Likely to go ahead") == ["3", "4"] and stubs(tab, "Could go ahead") == ["5"]
+    tab.click("10 min")
+    expect stubs(tab, "Likely to go ahead") == [] and tab.value("Return time") == "09:10"
+    tab.type("Return time", "09:12")
+    tab.click("Step out until 9:12 AM")
+    expect news(tab) == ["Be back by 9:12 AM", "12 min left. We're holding your place."]
+    expect stubs(tab, "Likely to go ahead") == ["3"] and stubs(tab, "Could go ahead") == ["4", "5"]
+
+    expect [serve_next(kim), serve_next(kim), kim.send(Server.desk.call_next(1))] == [1, 3, 4]
+    wait(2s)
+    expect stubs(tab, "Went ahead") == ["3", "4"]
+    tab.click("I'm back")
+    expect news(tab)[0] == "You're next" and tab.is_visible("Welcome back. You've kept your place.")
+
+    wait(1s)
+    tab.click("Step out until 9:20 AM")
+    expect tab.is_visible("I'm back") and stubs(tab, "Went ahead") == []
+  })
+}
+
+test "someone who is late is told what it will cost, and then what it did" with test_tabs {
+  play(() => {
+    (ann, _, _) = (in_line("ann"), in_line("bo"), in_line("cy"))
+    ann.send(Server.errands.step_out(1, at("09:09") + 1s))
+    warnings = [
+      ("09:10", "You're due back now", "Come back before 9:15 AM to keep your place."),
+      ("09:14", "You're 4 min late", "Come back before 9:15 AM to keep your place."),
+      ("09:15", "You're 5 min late", "If you come back now, you'll move back 1 place."),
+      ("09:40", "You're 30 min late", "If you come back now, you'll move back 2 places."),
+    ]
+
+    for (time_of_day, headline, detail) in warnings {
+      wait_until(time_of_day)
+      glance = ann.open_tab("/")
+      expect news(glance) == [headline, detail]
+      glance.close()
+    }
+
+    tab = ann.open_tab("/")
+    tab.click("I'm back")
+    expect tab.is_visible("You moved back 2 places for returning late.")
+    expect stubs(tab, "Ahead of you") == ["2", "3"]
+      and not tab.has_text(css("body"), "kept your place")
+  })
+}
+
+test "a typed time is on the customer's own clock, and may be after midnight" with test_tabs {
+  play(() => {
+    tab = test_tabs.open_blank_tab()
+    tab.set_time_zone("Pacific/Honolulu")  // where it's 11 PM
+    tab.visit("/")
+    _ = in_line("ann")
+    account.sign_in_by_form(tab, "ann", "a-password")
+    tab.type("Return time", "22:50")
+    tab.click("Step out until 10:50 PM")
+    expect tab.is_visible("That time has already passed.")
+    tab.type("Return time", "00:10")
+    tab.click("Step out until 12:10 AM")
+    expect news(tab) == ["Be back by 12:10 AM", "1 h 10 min left. We're holding your place."]
   })
 }

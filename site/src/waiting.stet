@@ -3,6 +3,7 @@ import widgets/dialog
 import ../../share/forecast
 import ../../src/standing { OwnTicket, Waiting }
 import ../../src/tickets
+import ./errand_form { ErrandForm }
 import ./stubs { Stubs }
 import ./ticket_card { TicketCard }
 import ./wording
@@ -31,6 +32,12 @@ pub view WaitingHere(ticket: OwnTicket, waiting: Waiting) {
         </p>
       }
       <Ahead waiting={waiting}/>
+      <div class="card stack">
+        <h2>"Got an errand?"</h2>
+        <ErrandForm ticket_id={ticket.id} minute={waiting.minute}>
+          view preview(back_at) { <WhoMayGoAhead waiting={waiting} back_at={back_at}/> }
+        </ErrandForm>
+      </div>
       <LeaveButton ticket={ticket}/>
     </div>
   </div>
@@ -43,6 +50,32 @@ pub view Ahead(waiting: Waiting) {
     if waiting.ahead.any(place => not place.is_here) {
       <p class="hint">"A dashed ticket has stepped out, and is passed over until it's back."</p>
     }
+  </div>
+}
+
+pub view WhoMayGoAhead(waiting: Waiting, back_at: Moment) {
+  live found = forecast.overtakers(
+    waiting.ahead,
+    waiting.behind,
+    waiting.time_per_call,
+    back_at - waiting.minute,
+  )
+
+  <div class="stack">
+    // Once they're overdue, there's no telling how long they'll be.
+    if back_at > waiting.minute {
+      <h3>"Likely to go ahead of you"</h3>
+      <Stubs
+        label="Likely to go ahead"
+        places={@found.likely}
+        empty="Nobody, at the current pace."
+      />
+    }
+    if not @found.possible.is_empty() {
+      <h3>"Could go ahead of you"</h3>
+      <Stubs label="Could go ahead" places={@found.possible}/>
+    }
+    <p class="hint">"Anyone who joins while you're out could be called first, too."</p>
   </div>
 }
 
