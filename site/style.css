@@ -17,6 +17,11 @@ button.big { width: 100%; min-height: 3.25rem; font-size: 1.1rem; font-weight: 6
 .details h3 { color: var(--muted-foreground); font-size: .9rem }
 .details .stack { gap: .6rem }
 
+.desk { display: grid; grid-template-columns: minmax(0, 1fr); align-items: start; align-content: start; gap: 2rem; width: 100%; max-width: 80rem; margin-inline: auto; padding: 1.5rem 1rem }
+@media (min-width: 62rem) { .desk { grid-template-columns: 21rem minmax(0, 1fr); padding: 2rem } }
+.described { overflow-wrap: anywhere }
+.described strong { font-weight: 600 }
+
 .sign-in { width: 100%; max-width: 24rem; margin-inline: auto }
 .signed-out { visibility: hidden }
 .sign-in-again { width: 26rem; border: 0; background: none; box-shadow: none }

@@ -73,7 +73,7 @@ fn set_up_users(name: Str) -> Customer {
   Customer {
     people: [user],
     staff: [copy admin, copy colleague],  // They may see every user's data.
-    staff_only: ["/_calls/desk/*", "/_calls/people/*"],
+    staff_only: ["/_calls/desk/*", "/_calls/overview/*", "/_calls/people/*"],
     refused: [(signed_out, "/_calls/account/my_name"), (colleague, only_for_admins)],
     leavers: [(leaver, admin.new_call(Server.people.set_disabled(leaver_id, true)))],
   }

@@ -6,6 +6,7 @@ import ./account_mail
 import ./board
 import ./desk
 import ./errands
+import ./overview
 import ./people
 import ./reset
 import ./standing
@@ -25,6 +26,7 @@ pub fn add(edit router: backend.Router) {
   board.add_routes(edit router)
   desk.add_routes(edit router)
   errands.add_routes(edit router)
+  overview.add_routes(edit router)
   people.add_routes(edit router)
   reset.add_routes(edit router)
   standing.add_routes(edit router)

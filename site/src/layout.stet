@@ -32,6 +32,7 @@ pub view Shell(children: view()) in Layout {
       <a class="brand" href="/"><Icon name={icons.footprints}/>"Step Out of Line"</a>
       <nav>
         if @is_staff {
+          <NavLink path="desk"><Icon name={icons.megaphone}/>"Desk"</NavLink>
           <NavLink path="people"><Icon name={icons.users}/>"People"</NavLink>
         }
         <NavLink path=""><Icon name={icons.ticket}/>"My ticket"</NavLink>

@@ -1,0 +1,30 @@
+// The clerk's screen: their own desk, the other desks, and the line.
+import ../../src/overview { Overview }
+import ./desk_panel { MyDesk, OtherDesks }
+import ./layout { Shell }
+import ./line_table { LineTable }
+import ./wording
+
+view DeskScreen() at "/desk" in Shell {
+  live counter = await Server.overview.current()
+
+  <title>"Desk · {@counter.line.size} in line"</title>
+  <main class="desk">
+    <div class="stack details">
+      <MyDesk counter={@counter}/>
+      <OtherDesks visits={@counter.serving.filter(visit => not visit.is_mine)}/>
+    </div>
+    <div class="stack details">
+      <Totals counter={@counter}/>
+      <LineTable counter={@counter}/>
+    </div>
+  </main>
+}
+
+view Totals(counter: Overview) {
+  <dl class="stats">
+    <div><dt>"Here"</dt><dd>"{counter.line.count(it => it.back_at is none)}"</dd></div>
+    <div><dt>"Stepped out"</dt><dd>"{counter.line.count(it => it.back_at is not none)}"</dd></div>
+    <div><dt>"Newcomer's wait"</dt><dd>{wording.estimate(counter.wait)}</dd></div>
+  </dl>
+}

@@ -1,0 +1,64 @@
+// The line as a clerk sees it. It can be searched but not sorted, since its order is the point.
+import locale
+import extra/data_table
+import ../../src/overview { Overview, Queued }
+import ./stubs { Stub }
+import ./wording
+
+pub view LineTable(counter: Overview) {
+  live columns = [
+    data_table.column("customer.number", "Ticket", sortable: false),
+    data_table.column(
+      "customer.name",
+      "Customer",
+      sortable: false,
+      cell_class: "wrap",
+      also_shows: ["customer.reason"],
+    ),
+    data_table.column("customer.joined_at", "Joined", sortable: false),
+    data_table.column("back_at", "Status", sortable: false),
+  ]
+  live table = data_table.table(counter.line, queued => "{queued.customer.ticket_id}", @columns)
+
+  <div class="stack">
+    <div class="row">
+      <h2>"The line"</h2>
+      <div class="end"><data_table.Search table={@table}/></div>
+    </div>
+    <data_table.Table table={@table} label="The line" empty="Nobody is waiting.">
+      view cell(queued, field) {
+        match field {
+          "customer.number" => <Stub
+            number={queued.customer.number}
+            is_here={queued.back_at is none}
+          />
+          "customer.name" => <Described
+            title={queued.customer.name}
+            detail={queued.customer.reason}
+          />
+          "customer.joined_at" => "{locale.moment_time(queued.customer.joined_at)}"
+          else => <Status queued={queued} minute={counter.minute}/>
+        }
+      }
+    </data_table.Table>
+    if @table.page_count > 1 { <data_table.Footer table={@table}/> }
+  </div>
+}
+
+pub view Described(title: Str, detail: Str) {
+  <div class="described"><strong>{title}</strong><p class="muted">{detail}</p></div>
+}
+
+view Status(queued: Queued, minute: Moment) {
+  if queued.back_at is some(back_at) {
+    if minute > back_at {
+      <span class="status danger">"{wording.minutes(minute - back_at)} late"</span>
+    } else {
+      <span class="status primary">"Back by {locale.moment_time(back_at)}"</span>
+    }
+  } else if queued.places_lost > 0 {
+    <span class="status success">"Here, lost {wording.places(queued.places_lost)}"</span>
+  } else {
+    <span class="status success">"Here"</span>
+  }
+}

@@ -1,0 +1,67 @@
+// The whole counter, as a clerk sees it.
+import fields
+import time
+import server/backend { Now, Staff, User }
+import ../share/forecast
+import ./access
+import ./account
+import ./board
+import ./line { Ticket }
+import ./pace
+import ./state { State, Visit }
+
+pub data Customer { ticket_id: Int, number: Int, name: Text, reason: Text, joined_at: Moment }
+pub data Serving { customer: Customer, desk: Int, clerk: Text, called_at: Moment, is_mine: Bool }
+
+// `back_at` is none for someone who is here.
+pub data Queued { customer: Customer, back_at: Moment?, places_lost: Int }
+
+pub Queued is fields.Fields
+
+// `wait` is a newcomer's, and `minute` is the server's time.
+pub data Overview {
+  serving: List<Serving>,
+  line: List<Queued>,
+  wait: time.Milliseconds,
+  minute: Moment,
+}
+
+export query current(clerk: Staff, db: State, now: Now) -> Overview {
+  user = User.of_staff(clerk)
+  visits = db.visits.all().values().sorted_by(visit => visit.call.desk)
+  Overview {
+    serving: visits.map(visit => serving(db, user, visit)),
+    line: db.line.tickets.map(ticket => queued(db, user, ticket)),
+    wait: forecast.wait_behind(board.places_of(db.line.tickets), pace.time_per_call(db, now)),
+    minute: now.round_down(1m),
+  }
+}
+
+pub fn customer_of(db: State, user: User, ticket: Ticket) -> Customer {
+  request = access.request(db, user, ticket.id)
+  Customer {
+    ticket_id: ticket.id,
+    number: ticket.number,
+    name: request.name,
+    reason: request.reason,
+    joined_at: ticket.joined_at,
+  }
+}
+
+fn serving(db: State, user: User, visit: Visit) -> Serving {
+  Serving {
+    customer: customer_of(db, user, visit.ticket),
+    desk: visit.call.desk,
+    clerk: account.name_of(db, visit.call.clerk_id),
+    called_at: visit.call.at,
+    is_mine: visit.call.clerk_id == user.id,
+  }
+}
+
+fn queued(db: State, user: User, ticket: Ticket) -> Queued {
+  Queued {
+    customer: customer_of(db, user, ticket),
+    back_at: ticket.errand?.back_at,
+    places_lost: ticket.places_lost,
+  }
+}

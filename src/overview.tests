@@ -1,0 +1,93 @@
+// The clerk's screen.
+import test_tabs { BrowserTab, css }
+import server/scenarios { wait }
+import ./errands
+import ./main { at, play, wait_until }
+import ./people { clerk }
+import ./tickets { in_line }
+import ./standing
+
+with scenarios
+
+pub fn rows(tab: BrowserTab) -> List<Text> { tab.texts(css("tbody tr")) }
+
+test "a clerk sees who is here, out and late, and works through them" with test_tabs {
+  play(() => {
+    (kim, ann, bo, cy, _) =
+      (clerk("kim"), in_line("ann"), in_line("bo"), in_line("cy"), in_line("di"))
+    _ = in_line("ed")
+    ann.send(Server.errands.step_out(1, at("09:45")))
+    bo.send(Server.errands.step_out(2, at("09:08")))
+    cy.send(Server.errands.step_out(3, at("09:14")))
+    wait_until("09:20")
+    _ = cy.send(Server.errands.come_back(3))
+
+    tab = kim.open_tab("/desk")
+    expect tab.texts(css("dd")) == ["3", "2", "About 20 min"]
+    expect rows(tab) == [
+      "1 (out) ann Permit for ann 9:00 AM Back by 9:45 AM",
+      "2 (out) bo Permit for bo 9:00 AM 12 min late",
+      "4 di Permit for di 9:00 AM Here",
+      "3 cy Permit for cy 9:00 AM Here, lost 1 place",
+      "5 ed Permit for ed 9:00 AM Here",
+    ]
+
+    expect tab.texts(css(".who")) == ["4 di Permit for di"]
+    tab.type("Desk number", "5")
+    tab.click("Call next")
+    expect tab.texts(css("h1")) == ["Desk 5"] and tab.texts(css(".who")) == ["4 di Permit for di"]
+    expect tab.is_visible("Called at 9:20 AM, after waiting 19 min")
+    tab.click("Finish visit")
+    tab.reload()
+    tab.click("Call next")
+    expect tab.texts(css("h1")) == ["Desk 5"] and tab.texts(css(".who")) == ["3 cy Permit for cy"]
+    tab.click("No-show")
+    tab.click("Mark no-show")
+    expect cy.send(Server.standing.mine())?.stage == :ended(:no_show)
+  })
+}
+
+test "two clerks who both see Ann as next each get their own customer" with test_tabs {
+  play(() => {
+    (ann, _) = (in_line("ann"), in_line("bo"))
+    (kim, lee) = (clerk("kim").open_tab("/desk"), clerk("lee").open_tab("/desk"))
+    lee.type("Desk number", "2")
+    kim.set_network(:late_request(2s))
+    kim.click("Call next")
+    lee.click("Call next")
+    wait(5s)
+    expect lee.texts(css(".who")) == ["1 ann Permit for ann"]
+    expect kim.texts(css(".who")) == ["2 bo Permit for bo"]
+    expect kim.texts(css(".list li")) == ["1 ann Desk 2, with lee"]
+
+    kim.click("Actions for desk 2")
+    kim.click("Mark as a no-show")
+    kim.click("Mark no-show")
+    expect ann.send(Server.standing.mine())?.stage == :ended(:no_show)
+  })
+}
+
+test "a call whose reply is lost takes one customer" with test_tabs {
+  play(() => {
+    (_, _, tab) = (in_line("ann"), in_line("bo"), clerk("kim").open_tab("/desk"))
+    tab.set_network(:lost_reply(1))
+    tab.click("Call next")
+    wait(30s)
+    expect tab.texts(css(".who")) == ["1 ann Permit for ann"] and rows(tab).size == 1
+  })
+}
+
+test "a customer can't open the desk, and nor can a clerk who is demoted" with test_tabs {
+  play(() => {
+    (ann, (kim, kim_id)) = (in_line("ann"), people.invited("kim", :clerk))
+    expect not ann.open_tab("/").is_visible("Desk")
+    expect ann.send(Server.overview.current()) fails e and e.kind is :forbidden
+
+    tab = kim.open_tab("/desk")
+    account.signed_in("admin").send(Server.people.set_role(kim_id, :customer))
+    _ = in_line("bo")
+    wait(1m)
+    expect not tab.has_text(css("body"), "Permit for ann")
+    expect not tab.received_text().contains("Permit for bo")
+  })
+}
