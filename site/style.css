@@ -10,19 +10,24 @@
 
 button.big { width: 100%; min-height: 3.25rem; font-size: 1.1rem; font-weight: 600 }
 .hint { display: flex; align-items: center; gap: .4rem; color: var(--muted-foreground); font-size: .85rem }
+.stats dd { font-size: clamp(1.3rem, 3vw, 1.75rem) }
 
 .customer { max-width: 58rem }
+.customer .columns { column-gap: 2.5rem; row-gap: 1.75rem }
 .joining { width: 100%; max-width: 30rem; margin-inline: auto; gap: 1.5rem }
 .details { gap: 1.75rem }
 .details h3 { color: var(--muted-foreground); font-size: .9rem }
 .details .stack { gap: .6rem }
 
-.desk { display: grid; grid-template-columns: minmax(0, 1fr); align-items: start; align-content: start; gap: 2rem; width: 100%; max-width: 80rem; margin-inline: auto; padding: 1.5rem 1rem }
+.desk { display: grid; grid-template-columns: minmax(0, 1fr); align-items: start; align-content: start; gap: 2rem; width: 100%; max-width: 75rem; margin-inline: auto; padding: 1.5rem 1rem }
 @media (min-width: 62rem) { .desk { grid-template-columns: 21rem minmax(0, 1fr); padding: 2rem } }
-.described { overflow-wrap: anywhere }
+.described { padding-block: .25rem; overflow-wrap: anywhere }
+td:has(> .described) { grid-column: 1 / -1; flex-basis: 100% }
 .described strong { font-weight: 600 }
 
 .sign-in { width: 100%; max-width: 24rem; margin-inline: auto }
+.welcome .sign-in { margin: 0 }
+.sign-in button { width: 100%; min-height: 2.5rem }
 .signed-out { visibility: hidden }
 .sign-in-again { width: 26rem; border: 0; background: none; box-shadow: none }
 .sign-in-again[open] { display: grid; gap: 1rem }

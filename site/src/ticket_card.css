@@ -15,7 +15,7 @@
 
 .ticket > .news { --fold: 0%; border-top: 2px dashed var(--background); border-radius: 0 0 1rem 1rem }
 
-h1, h2, small { color: inherit }
+div, h1, h2, p, small { margin: 0; color: inherit }
 h1 { display: grid; font-size: 5.5rem; font-weight: 800; line-height: 1.1 }
 h1 small { font-size: .8rem; font-weight: 650; letter-spacing: .14em; text-transform: uppercase }
 h2 { font-size: 1.5rem }
