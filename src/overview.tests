@@ -91,3 +91,12 @@ test "a customer can't open the desk, and nor can a clerk who is demoted" with t
     expect not tab.received_text().contains("Permit for bo")
   })
 }
+
+test "a clerk starts at their desk, and can still reach a ticket of their own" with test_tabs {
+  play(() => {
+    tab = clerk("kim").open_tab("/")
+    expect tab.address() == "/desk" and tab.is_disabled("Call next")
+    tab.click("My ticket")
+    expect tab.is_visible("Take a ticket")
+  })
+}

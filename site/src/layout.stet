@@ -35,7 +35,9 @@ pub view Shell(children: view()) in Layout {
           <NavLink path="desk"><Icon name={icons.megaphone}/>"Desk"</NavLink>
           <NavLink path="people"><Icon name={icons.users}/>"People"</NavLink>
         }
-        <NavLink path=""><Icon name={icons.ticket}/>"My ticket"</NavLink>
+        <NavLink path={if @is_staff { "ticket" } else { "" }}>
+          <Icon name={icons.ticket}/>"My ticket"
+        </NavLink>
         <NavLink path="screen"><Icon name={icons.tv}/>"Screen"</NavLink>
         <NavLink path="account"><Icon name={icons.user}/>"Account"</NavLink>
       </nav>

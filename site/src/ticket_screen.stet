@@ -1,27 +1,47 @@
 // The customer's screen, which follows their ticket from joining to the end of the visit.
-import ../../src/standing
+import router
+import ../../src/account
+import ../../src/standing { OwnTicket }
 import ./away { WaitingAway }
 import ./joining { Joining }
 import ./layout { Shell }
 import ./ticket_card { TicketCard }
 import ./waiting { WaitingHere }
 
-view TicketScreen() at "/" in Shell {
+// A clerk who signs in is taken to their desk.
+view Home() at "/" in Shell {
+  live is_staff = await Server.account.is_staff()
   live mine = await Server.standing.mine()
 
+  task go_to_desk {
+    run while @is_staff
+
+    router.replace("/desk")
+  }
+
+  if not @is_staff { <MyTicket mine={@mine}/> }
+}
+
+view TicketScreen() at "/ticket" in Shell {
+  live mine = await Server.standing.mine()
+
+  <MyTicket mine={@mine}/>
+}
+
+view MyTicket(mine: OwnTicket?) {
   <main class="flow customer">
-    if @mine is some(ticket) and ticket.stage is :waiting(waiting) {
+    if mine is some(ticket) and ticket.stage is :waiting(waiting) {
       if waiting.away is some(away) {
         <WaitingAway ticket={ticket} waiting={waiting} away={away}/>
       } else {
         <WaitingHere ticket={ticket} waiting={waiting}/>
       }
-    } else if @mine is some(ticket) and ticket.stage is :called(desk) {
+    } else if mine is some(ticket) and ticket.stage is :called(desk) {
       <TicketCard ticket={ticket} look={:called} headline="Go to desk {desk}">
         "It's your turn."
       </TicketCard>
     } else {
-      <Joining last={@mine}/>
+      <Joining last={mine}/>
     }
   </main>
 }
