@@ -14,7 +14,7 @@ pub data Customer { ticket_id: Int, number: Int, name: Text, reason: Text, joine
 pub data Serving { customer: Customer, desk: Int, clerk: Text, called_at: Moment, is_mine: Bool }
 
 // `back_at` is none for someone who is here.
-pub data Queued { customer: Customer, back_at: Moment?, places_lost: Int }
+pub data Queued { customer: Customer, back_at: Moment?, places_lost: Int, is_on_paper: Bool }
 
 pub Queued is fields.Fields
 
@@ -63,5 +63,6 @@ fn queued(db: State, user: User, ticket: Ticket) -> Queued {
     customer: customer_of(db, user, ticket),
     back_at: ticket.errand?.back_at,
     places_lost: ticket.places_lost,
+    is_on_paper: ticket.customer_id is none,
   }
 }

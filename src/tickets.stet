@@ -1,12 +1,16 @@
-// What a customer does with their ticket.
+// Taking a ticket, and giving it up.
 import calls
-import server/backend { Tx, User }
+import server/backend { Staff, Tx, User }
 import server/private_rows { Private }
 import ./access
+import ./account { UserName }
 import ./line
 import ./state { Request, State }
 
 pub type Reason = state.Reason
+
+// No account has this id, so only clerks can read a paper ticket's request.
+const paper_owner = "clerks"
 
 // Returns the new ticket's number.
 export mutation join(user: User, edit db: State, edit tx: Tx, reason: Reason) -> Int {
@@ -14,13 +18,28 @@ export mutation join(user: User, edit db: State, edit tx: Tx, reason: Reason) ->
     fail calls.invalid("You already have ticket {held.number}.")
   }
 
+  name = db.names.get(user.id) else panic("every account has a name")
+  issue(edit db, user.id, Request { name, reason }, tx.now)
+}
+
+// For someone who has no phone or no account. Clerks step out and come back for them.
+export mutation issue_on_paper(
+  _clerk: Staff,
+  edit db: State,
+  edit tx: Tx,
+  name: UserName,
+  reason: Reason,
+) -> Int {
+  issue(edit db, none, Request { name, reason }, tx.now)
+}
+
+fn issue(edit db: State, customer_id: Text?, take request: Request, now: Moment) -> Int {
   if db.line.tickets.size >= line.max_size {
     fail calls.invalid("The line is full. Please try again in a while.")
   }
 
-  name = db.names.get(user.id) else panic("every account has a name")
-  ticket = db.line.join(user.id, tx.now)
-  db.requests.insert(ticket.id, Private(user.id, Request { name, reason }))
+  ticket = db.line.join(customer_id, now)
+  db.requests.insert(ticket.id, Private(customer_id else paper_owner, request))
   ticket.number
 }
 

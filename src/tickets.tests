@@ -1,6 +1,10 @@
+import test_tabs
 import server/scenarios { TestClient, anonymous, kill, start }
 import ./account { joined }
-import ./main { play }
+import ./main { at, play, wait_until }
+import ./overview { rows }
+import ./people { clerk }
+import ./errands
 
 with scenarios
 
@@ -31,5 +35,65 @@ test "a ticket is issued once, even if it's asked for again after a restart" {
     start([])
     expect same_call.send(Server.tickets.join("Renew a permit")) == 1
     expect joined("bo").send(Server.tickets.join("Pay a fine")) == 2
+  })
+}
+
+test "a clerk hands out a paper ticket, and steps out, comes back and leaves for it"
+    with test_tabs {
+  play(() => {
+    tab = clerk("kim").open_tab("/desk")
+    tab.click("Paper ticket")
+    tab.type("Their name", "Mr Ito")
+    tab.type("What they need", "Bus pass")
+    tab.click("Add to the line")
+    expect tab.is_visible("Give them ticket 1")
+    tab.click("Done")
+
+    _ = in_line("bo")
+    scenarios.wait(2s)
+    tab.click("Actions for ticket 1")
+    tab.click("Stepping out")
+    tab.type("Return time", "09:01")
+    tab.click("Step out until 9:01 AM")
+    expect rows(tab)[0] == "1 (out) Mr Ito Bus pass 9:00 AM Back by 9:01 AM"
+    expect not tab.is_visible("Actions for ticket 2")
+
+    wait_until("09:07")
+    tab.click("Actions for ticket 1")
+    tab.click("They're back")
+    expect rows(tab)[1] == "1 Mr Ito Bus pass 9:00 AM Here, lost 1 place"
+
+    tab.click("Actions for ticket 1")
+    tab.click("They've left")
+    tab.click("Take it out")
+    expect rows(tab) == ["2 bo Permit for bo 9:00 AM Here"]
+  })
+}
+
+test "a customer can't issue a paper ticket, or act for one" {
+  play(() => {
+    (kim, ann) = (clerk("kim"), joined("ann"))
+    issuing = Server.tickets.issue_on_paper("Mr Ito", "Bus pass")
+    expect ann.send(issuing) fails e and e.kind is :forbidden
+    expect kim.send(issuing) == 1
+    expect ann.send(Server.errands.step_out(1, at("09:30"))) fails e and e.kind is :not_found
+    expect ann.send(Server.tickets.leave(1)) fails e and e.kind is :not_found
+  })
+}
+
+test "a full line takes nobody more, and the public screen counts those that don't fit"
+    with test_tabs {
+  set_time_limit(120s)
+  play(() => {
+    (kim, ann) = (clerk("kim"), joined("ann"))
+    for _ in 0..500 {
+      _ = kim.send(Server.tickets.issue_on_paper("Mr Ito", "Bus pass"))
+    }
+
+    expect ann.send(Server.tickets.join("Pay a fine")) fails e
+      and e.message.contains("The line is full")
+    expect test_tabs.open_tab("/screen").is_visible("+485 more")
+    kim.send(Server.tickets.leave(1))
+    expect ann.send(Server.tickets.join("Pay a fine")) == 501
   })
 }

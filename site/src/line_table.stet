@@ -1,7 +1,10 @@
 // The line as a clerk sees it. It can be searched but not sorted, since its order is the point.
+import icons { Icon }
 import locale
 import extra/data_table
-import ../../src/overview { Overview, Queued }
+import widgets/menus
+import ../../src/overview { Customer, Overview, Queued }
+import ./paper { PaperErrandDialog, PaperTicketButton }
 import ./stubs { Stub }
 import ./wording
 
@@ -15,15 +18,18 @@ pub view LineTable(counter: Overview) {
       cell_class: "wrap",
       also_shows: ["customer.reason"],
     ),
-    data_table.column("customer.joined_at", "Joined", sortable: false),
-    data_table.column("back_at", "Status", sortable: false),
+    data_table.column("customer.joined_at", "Joined", sortable: false, cell_class: "wide-only"),
+    data_table.column("back_at", "Status", sortable: false, cell_class: "card-top"),
+    data_table.actions_column("Actions"),
   ]
   live table = data_table.table(counter.line, queued => "{queued.customer.ticket_id}", @columns)
+  var stepping_out: Customer? = none
 
   <div class="stack">
     <div class="row">
       <h2>"The line"</h2>
       <div class="end"><data_table.Search table={@table}/></div>
+      <PaperTicketButton/>
     </div>
     <data_table.Table table={@table} label="The line" empty="Nobody is waiting.">
       view cell(queued, field) {
@@ -37,12 +43,31 @@ pub view LineTable(counter: Overview) {
             detail={queued.customer.reason}
           />
           "customer.joined_at" => "{locale.moment_time(queued.customer.joined_at)}"
+          "actions" => <Actions queued={queued} on.step_out={@stepping_out = queued.customer}/>
           else => <Status queued={queued} minute={counter.minute}/>
         }
       }
     </data_table.Table>
     if @table.page_count > 1 { <data_table.Footer table={@table}/> }
   </div>
+  if @stepping_out is some(customer) {
+    <PaperErrandDialog customer={customer} minute={counter.minute} on.close={@stepping_out = none}/>
+  }
+}
+
+view Actions(queued: Queued, on.step_out) {
+  live customer = queued.customer
+
+  if not queued.is_on_paper { return }
+  <menus.Menu class="ghost icon" aria-label="Actions for ticket {@customer.number}">
+    view label() { <Icon name={icons.ellipsis}/> }
+    if queued.back_at is none {
+      <menus.MenuItem on.click={on.step_out()}>"Stepping out"</menus.MenuItem>
+    } else {
+      <menus.MenuItem on.click={await paper.come_back(@customer)}>"They're back"</menus.MenuItem>
+    }
+    <menus.MenuItem on.click={await paper.leave(@customer)}>"They've left"</menus.MenuItem>
+  </menus.Menu>
 }
 
 pub view Described(title: Str, detail: Str) {

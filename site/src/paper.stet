@@ -1,0 +1,71 @@
+// Paper tickets, which clerks look after for people who have no phone or no account.
+import icons { Icon }
+import widgets/dialog
+import widgets/toasts
+import ../../src/errands
+import ../../src/overview { Customer }
+import ../../src/tickets
+import ./errand_form { ErrandForm }
+import ./layout { Field }
+import ./stubs { Stub }
+import ./wording
+
+pub view PaperTicketButton() {
+  var is_open = false
+
+  <button on.click={@is_open = true}><Icon name={icons.ticket_plus}/>"Paper ticket"</button>
+  if @is_open { <PaperTicketDialog on.close={@is_open = false}/> }
+}
+
+view PaperTicketDialog(on.close) {
+  var issued: Int? = none
+
+  <dialog.Dialog aria-label="New paper ticket" class="paper" on.close={on.close()}>
+    if @issued is some(number) {
+      <div class="stack issued">
+        <h2>"Give them ticket {number}"</h2>
+        <p aria-hidden="true"><Stub number={number}/></p>
+        <button class="primary big" autofocus on.click={on.close()}>"Done"</button>
+      </div>
+    } else {
+      <form data-never-store="" on.submit={@issued = await Server.tickets.issue_on_paper(form)}>
+        <hgroup>
+          <h2>"New paper ticket"</h2>
+          <p>"For someone without a phone. They tell a clerk when they step out and come back."</p>
+        </hgroup>
+        <Field label="Their name" name="name" required autocomplete="off"/>
+        <Field label="What they need" name="reason" required autocomplete="off"/>
+        <footer>
+          <button type="button" on.click={on.close()}>"Cancel"</button>
+          <button class="primary">"Add to the line"</button>
+        </footer>
+      </form>
+    }
+  </dialog.Dialog>
+}
+
+pub view PaperErrandDialog(customer: Customer, minute: Moment, on.close) {
+  <dialog.Dialog aria-label="Step out" class="paper" on.close={on.close()}>
+    <div class="stack">
+      <h2>"When will {customer.name} be back?"</h2>
+      <ErrandForm ticket_id={customer.ticket_id} minute={minute} on.done={on.close()}/>
+      <button on.click={on.close()}>"Cancel"</button>
+    </div>
+  </dialog.Dialog>
+}
+
+pub fn come_back(customer: Customer) {
+  places_lost = await Server.errands.come_back(customer.ticket_id)
+  if places_lost == 0 {
+    toasts.show("Ticket {customer.number} has kept its place.", kind: :success)
+  } else {
+    toasts.show("Ticket {customer.number} was late, and moved back {wording.places(places_lost)}.")
+  }
+}
+
+pub fn leave(customer: Customer) {
+  question = "Take ticket {customer.number} out of the line?"
+  if await dialog.confirm(question, accept: "Take it out", is_destructive: true) {
+    await Server.tickets.leave(customer.ticket_id)
+  }
+}
