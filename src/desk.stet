@@ -2,6 +2,7 @@
 import calls
 import server/backend { Staff, Tx }
 import ../share/desks { Desk }
+import ../share/lateness
 import ./account
 import ./state { Call, Entry, Outcome, State, Visit }
 
@@ -27,8 +28,16 @@ export mutation finish(_clerk: Staff, edit db: State, edit tx: Tx, id: Int) {
   end_visit(edit db, id, :served, tx.now)
 }
 
+// For someone who didn't come when they were called, or never came back from their errand.
 export mutation mark_no_show(_clerk: Staff, edit db: State, edit tx: Tx, id: Int) {
-  end_visit(edit db, id, :no_show, tx.now)
+  position = db.line.position_of(id) else return end_visit(edit db, id, :no_show, tx.now)
+  errand = db.line.tickets[position].errand
+    else fail calls.invalid("That ticket is here, and isn't at a desk yet.")
+  if not lateness.is_long_overdue(errand.back_at, tx.now) {
+    fail calls.invalid("Someone who is out isn't a no-show until they're half an hour late.")
+  }
+
+  db.end_in_line(position, :no_show, tx.now)
 }
 
 // Any clerk may end any visit, so that a colleague who has gone home doesn't block a desk.

@@ -6,6 +6,7 @@ import ./main { at, play, wait_until }
 import ./people { clerk }
 import ./tickets { in_line }
 import ./standing
+import ./desk
 
 with scenarios
 
@@ -98,5 +99,33 @@ test "a clerk starts at their desk, and can still reach a ticket of their own" w
     expect tab.address() == "/desk" and tab.is_disabled("Call next")
     tab.click("My ticket")
     expect tab.is_visible("Take a ticket")
+  })
+}
+
+test "someone who is out can be marked a no-show once they're half an hour late" with test_tabs {
+  play(() => {
+    (kim, ann, bo) = (clerk("kim"), in_line("ann"), in_line("bo"))
+    ann.send(Server.errands.step_out(1, at("09:10")))
+    bo.send(Server.errands.step_out(2, at("09:10")))
+    wait_until("09:39")
+    tab = kim.open_tab("/desk")
+    expect not tab.is_visible("Actions for ticket 1")
+    expect kim.send(Server.desk.mark_no_show(1)) fails e and e.message.contains("half an hour")
+
+    wait(65s)
+    tab.click("Actions for ticket 1")
+    tab.click("Mark as a no-show")
+    tab.click("Mark no-show")
+    expect ann.send(Server.standing.mine())?.stage == :ended(:no_show)
+
+    // Bo comes back while Kim's request is on its way.
+    tab.click("Actions for ticket 2")
+    tab.click("Mark as a no-show")
+    tab.set_network(:late_request(2s))
+    tab.click("Mark no-show")
+    _ = bo.send(Server.errands.come_back(2))
+    wait(3s)
+    expect tab.has_text(css("body"), "That ticket is here")
+    expect rows(tab) == ["2 bo Permit for bo 9:00 AM Here"]
   })
 }

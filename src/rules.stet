@@ -32,6 +32,17 @@ fn holds(tx: Tx, ticket: Ticket) -> Bool {
   if ticket.customer_id is some(customer_id) { customer_id == tx.user_id } else { is_clerk(tx) }
 }
 
+// While the line is open, someone else can take your ticket out of it only by calling you, or once
+// you're half an hour late.
+pub fn drops_nobody(before: State, after: State, tx: Tx) -> Bool {
+  before.line.tickets.all(ticket => {
+    after.line.has(ticket.id)
+      or after.visits.has(ticket.id)
+      or holds(tx, ticket)
+      or (ticket.errand is some(errand) and tx.now - errand.back_at >= 30m)
+  })
+}
+
 pub fn calls_in_turn(before: State, after: State) -> Bool {
   next = before.line.tickets.first_where(ticket => ticket.errand is none)
   after.visits.all_changes(before.visits, (id, _, visit) => {

@@ -91,6 +91,10 @@ pub State is saved_state.Stored {
 
     none_lost = tx.keeps_rule("no ticket vanishes", rules.loses_no_ticket(before, after))
     proved require none_lost
+
+    not_dropped =
+      tx.keeps_rule("nobody is dropped from the line", rules.drops_nobody(before, after, tx))
+    proved require not_dropped
   }
 
   fn invariants(_before: State, after: State, edit checks: saved_state.Checks) {

@@ -62,6 +62,12 @@ test "only its holder changes a waiting ticket" {
   expect broken_by("di", db => { _ = db.line.join(none, noon) }) == rule
 }
 
+test "nobody is dropped from the line" {
+  expect broken_by("cy", db => db.end_in_line(0, :left, noon)) is none
+  expect broken_by("lee", db => db.end_in_line(0, :no_show, noon))
+    == "nobody is dropped from the line"
+}
+
 test "whoever is called was next" {
   expect broken_by("lee", db => seat(edit db, db.line.remove(1), "lee", 2))
     == "whoever is called was next"

@@ -3,7 +3,9 @@ import icons { Icon }
 import locale
 import extra/data_table
 import widgets/menus
+import ../../share/lateness
 import ../../src/overview { Customer, Overview, Queued }
+import ./desk_panel { mark_no_show }
 import ./paper { PaperErrandDialog, PaperTicketButton }
 import ./stubs { Stub }
 import ./wording
@@ -43,7 +45,11 @@ pub view LineTable(counter: Overview) {
             detail={queued.customer.reason}
           />
           "customer.joined_at" => "{locale.moment_time(queued.customer.joined_at)}"
-          "actions" => <Actions queued={queued} on.step_out={@stepping_out = queued.customer}/>
+          "actions" => <Actions
+            queued={queued}
+            minute={counter.minute}
+            on.step_out={@stepping_out = queued.customer}
+          />
           else => <Status queued={queued} minute={counter.minute}/>
         }
       }
@@ -55,18 +61,25 @@ pub view LineTable(counter: Overview) {
   }
 }
 
-view Actions(queued: Queued, on.step_out) {
+view Actions(queued: Queued, minute: Moment, on.step_out) {
   live customer = queued.customer
+  live is_long_overdue =
+    queued.back_at is some(back_at) and lateness.is_long_overdue(back_at, minute)
 
-  if not queued.is_on_paper { return }
+  if not queued.is_on_paper and not @is_long_overdue { return }
   <menus.Menu class="ghost icon" aria-label="Actions for ticket {@customer.number}">
     view label() { <Icon name={icons.ellipsis}/> }
-    if queued.back_at is none {
-      <menus.MenuItem on.click={on.step_out()}>"Stepping out"</menus.MenuItem>
-    } else {
-      <menus.MenuItem on.click={await paper.come_back(@customer)}>"They're back"</menus.MenuItem>
+    if queued.is_on_paper {
+      if queued.back_at is none {
+        <menus.MenuItem on.click={on.step_out()}>"Stepping out"</menus.MenuItem>
+      } else {
+        <menus.MenuItem on.click={await paper.come_back(@customer)}>"They're back"</menus.MenuItem>
+      }
+      <menus.MenuItem on.click={await paper.leave(@customer)}>"They've left"</menus.MenuItem>
     }
-    <menus.MenuItem on.click={await paper.leave(@customer)}>"They've left"</menus.MenuItem>
+    if @is_long_overdue {
+      <menus.MenuItem on.click={await mark_no_show(@customer)}>"Mark as a no-show"</menus.MenuItem>
+    }
   </menus.Menu>
 }
 
