@@ -9,7 +9,7 @@ import ./state { State }
 pub data Called { key number: Int, desk: Int }
 
 // `called` has the latest call first.
-pub data Board { called: List<Called>, places: List<Place> }
+pub data Board { called: List<Called>, places: List<Place>, is_open: Bool }
 
 pub fn places_of(tickets: [Ticket]) -> List<Place> {
   tickets.map(ticket => Place { number: ticket.number, is_here: ticket.is_here() })
@@ -20,6 +20,7 @@ export query numbers(db: State) -> Board by anyone {
   Board {
     called: visits.map(visit => Called { number: visit.ticket.number, desk: visit.call.desk }),
     places: places_of(db.line.tickets),
+    is_open: db.is_open,
   }
 }
 

@@ -148,3 +148,9 @@ pub fn Line.remove(edit self, position: Size) -> Ticket {
 
   @tickets.remove(position)
 }
+
+// Empties the line and returns who was in it. The next number is then 1.
+pub fn Line.start_over(edit self) -> List<Ticket> {
+  @last_number = 0
+  replace(edit @tickets, [])
+}

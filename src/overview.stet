@@ -24,6 +24,7 @@ pub data Overview {
   line: List<Queued>,
   wait: time.Milliseconds,
   minute: Moment,
+  is_open: Bool,
 }
 
 export query current(clerk: Staff, db: State, now: Now) -> Overview {
@@ -34,6 +35,7 @@ export query current(clerk: Staff, db: State, now: Now) -> Overview {
     line: db.line.tickets.map(ticket => queued(db, user, ticket)),
     wait: forecast.wait_behind(board.places_of(db.line.tickets), pace.time_per_call(db, now)),
     minute: now.round_down(1m),
+    is_open: db.is_open,
   }
 }
 

@@ -21,6 +21,10 @@ pub fn is_by_clerk(before: State, after: State, tx: Tx) -> Bool {
   is_clerk(tx) or after.visits.all_changes(before.visits, (_, _, _) => false)
 }
 
+pub fn keeps_hours(before: State, after: State, tx: Tx) -> Bool {
+  is_clerk(tx) or after.is_open == before.is_open
+}
+
 // Clerks hold the paper tickets, and may also take anyone's out of the line.
 pub fn is_by_holder(before: State, after: State, tx: Tx) -> Bool {
   (was, now) = (before.line.tickets, after.line.tickets)
@@ -35,6 +39,7 @@ fn holds(tx: Tx, ticket: Ticket) -> Bool {
 // While the line is open, someone else can take your ticket out of it only by calling you, or once
 // you're half an hour late.
 pub fn drops_nobody(before: State, after: State, tx: Tx) -> Bool {
+  if not before.is_open { return true }
   before.line.tickets.all(ticket => {
     after.line.has(ticket.id)
       or after.visits.has(ticket.id)

@@ -24,7 +24,7 @@ pub data Call { clerk_id: Text, desk: Desk, at: Moment }
 // A ticket that has been called, and isn't finished with.
 pub data Visit { ticket: Ticket, call: Call }
 
-pub type Outcome = served | no_show | left
+pub type Outcome = served | no_show | left | turned_away
 
 // A ticket that has ended. `call` is none if it never reached a desk.
 pub data Entry { ticket: Ticket, call: Call?, outcome: Outcome, ended_at: Moment }
@@ -38,9 +38,10 @@ pub EntryIndexes is store.Indexes<Int, Entry> {
   }
 }
 
-// A ticket moves from `line` to `visits` to `log`. All but `names` are keyed by its id.
+// A ticket moves from `line` to `visits` to `log`. Each Int key is a ticket's id.
 pub type State {
   pub names: store.Table<Text, UserName> = store.Table(),  // by user id
+  pub is_open: Bool = true,
   pub line: Line = Line(),
   pub requests: store.Table<Int, Private<Request>> = store.Table(),
   pub visits: store.Table<Int, Visit> = store.Table(),
@@ -76,6 +77,8 @@ pub State is saved_state.Stored {
     by_clerk =
       tx.keeps_rule("only a clerk calls or ends a visit", rules.is_by_clerk(before, after, tx))
     proved require by_clerk
+
+    tx.guard_rule("only a clerk opens or closes the line", rules.keeps_hours(before, after, tx))
 
     by_holder = tx.keeps_rule(
       "only its holder changes a waiting ticket",

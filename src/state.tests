@@ -53,6 +53,11 @@ test "only a clerk calls or ends a visit" {
     == "only a clerk calls or ends a visit"
 }
 
+test "only a clerk opens or closes the line" {
+  expect broken_by("lee", db => db.is_open = false) is none
+  expect broken_by("cy", db => db.is_open = false) == "only a clerk opens or closes the line"
+}
+
 test "only its holder changes a waiting ticket" {
   (errand, rule) =
     (Errand { left_at: noon, back_at: noon + 1h }, "only its holder changes a waiting ticket")

@@ -34,6 +34,7 @@ export mutation issue_on_paper(
 }
 
 fn issue(edit db: State, customer_id: Text?, take request: Request, now: Moment) -> Int {
+  if not db.is_open { fail calls.invalid("The line is closed to new tickets.") }
   if db.line.tickets.size >= line.max_size {
     fail calls.invalid("The line is full. Please try again in a while.")
   }

@@ -31,7 +31,11 @@ view BoardScreen() at "/screen" {
     </section>
     <footer class="row">
       <a href="/"><Icon name={icons.footprints}/>"Step Out of Line"</a>
-      <p>"Got an errand? Step out, come back on time and keep your place."</p>
+      if @shown.is_open {
+        <p>"Got an errand? Step out, come back on time and keep your place."</p>
+      } else {
+        <strong class="warning">"The line is closed to new tickets."</strong>
+      }
     </footer>
   </main>
 }

@@ -1,6 +1,7 @@
 // The clerk's screen: their own desk, the other desks, and the line.
 import ../../src/overview { Overview }
 import ./desk_panel { MyDesk, OtherDesks }
+import ./hours_panel { Hours }
 import ./layout { Shell }
 import ./line_table { LineTable }
 import ./wording
@@ -13,6 +14,7 @@ view DeskScreen() at "/desk" in Shell {
     <div class="stack details">
       <MyDesk counter={@counter}/>
       <OtherDesks visits={@counter.serving.filter(visit => not visit.is_mine)}/>
+      <Hours counter={@counter}/>
     </div>
     <div class="stack details">
       <Totals counter={@counter}/>
