@@ -74,7 +74,8 @@ fn set_up_users(name: Str) -> Customer {
     people: [user],
     staff: [copy admin, copy colleague],  // They may see every user's data.
     staff_only: [
-      "/_calls/desk/*", "/_calls/hours/*", "/_calls/overview/*", "/_calls/people/*",
+      "/_calls/desk/*", "/_calls/history/*",
+      "/_calls/hours/*", "/_calls/overview/*", "/_calls/people/*",
       "/_calls/tickets/issue_on_paper",
     ],
     refused: [(signed_out, "/_calls/account/my_name"), (colleague, only_for_admins)],

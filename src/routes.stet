@@ -6,6 +6,7 @@ import ./account_mail
 import ./board
 import ./desk
 import ./errands
+import ./history
 import ./hours
 import ./overview
 import ./people
@@ -27,6 +28,7 @@ pub fn add(edit router: backend.Router) {
   board.add_routes(edit router)
   desk.add_routes(edit router)
   errands.add_routes(edit router)
+  history.add_routes(edit router)
   hours.add_routes(edit router)
   overview.add_routes(edit router)
   people.add_routes(edit router)

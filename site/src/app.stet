@@ -6,6 +6,7 @@ import ./layout { Layout }
 import ./account_screen
 import ./board_screen
 import ./desk_screen
+import ./log_screen
 import ./people_screen
 import ./reset_screens
 import ./ticket_screen

@@ -33,6 +33,7 @@ pub view Shell(children: view()) in Layout {
       <nav>
         if @is_staff {
           <NavLink path="desk"><Icon name={icons.megaphone}/>"Desk"</NavLink>
+          <NavLink path="log"><Icon name={icons.scroll_text}/>"Log"</NavLink>
           <NavLink path="people"><Icon name={icons.users}/>"People"</NavLink>
         }
         <NavLink path={if @is_staff { "ticket" } else { "" }}>
