@@ -86,3 +86,22 @@ test "a customer is asked before they leave, and is told how their latest ticket
     expect ann.send(Server.standing.mine()) is none
   })
 }
+
+test "a customer who asks is alerted once before they're due, and once when called" with test_tabs {
+  play(() => {
+    (kim, ann) = (clerk("kim"), in_line("ann"))
+    tab = ann.open_tab("/")
+    tab.set_allowed(:notifications, true)
+    tab.click("Alert me")
+    ann.send(Server.errands.step_out(1, at("09:07")))
+    tab.hide()
+    wait(90s)
+    expect tab.browser_messages() == []
+    wait(2m)
+    _ = ann.send(Server.errands.come_back(1))
+    _ = kim.send(Server.desk.call_next(3))
+    wait(30s)
+    expect tab.browser_messages()
+      == ["Time to head back. You're due at 9:07 AM.", "Ticket 1: go to desk 3"]
+  })
+}

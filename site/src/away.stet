@@ -6,6 +6,7 @@ import ../../share/forecast { Place }
 import ../../share/lateness
 import ../../src/errands
 import ../../src/standing { Away, OwnTicket, Waiting }
+import ./alerts { AlertSwitch }
 import ./stubs { Stubs }
 import ./ticket_card { TicketCard }
 import ./waiting { Ahead, LeaveButton, WhoMayGoAhead }
@@ -25,6 +26,7 @@ pub view WaitingAway(ticket: OwnTicket, waiting: Waiting, away: Away) {
       <button class="primary big" on.click={await come_back()}>
         <Icon name={icons.map_pin}/>"I'm back"
       </button>
+      <AlertSwitch/>
     </div>
     <div class="stack details">
       <Ahead waiting={waiting}/>

@@ -2,6 +2,7 @@
 // session that ends doesn't cover it.
 import icons { Icon }
 import ../../src/board { Called }
+import ./chime
 import ./stubs { Stubs }
 
 // More than these wouldn't fit on a screen that nobody scrolls.
@@ -36,6 +37,7 @@ view BoardScreen() at "/screen" {
       } else {
         <strong class="warning">"The line is closed to new tickets."</strong>
       }
+      <ChimeSwitch called={@shown.called}/>
     </footer>
   </main>
 }
@@ -51,4 +53,27 @@ view Calls(called: List<Called>) {
       </li>
     }
   </ol>
+}
+
+view ChimeSwitch(called: List<Called>) {
+  var is_on = false
+  var announced = called
+
+  // A visit that ends changes the list too, and that needs no chime.
+  task announce {
+    restart on called
+
+    if @is_on and called.any(call => not @announced.has(call)) { chime.ring() }
+    @announced = called
+  }
+
+  <label>
+    <input
+      type="checkbox"
+      role="switch"
+      checked={edit @is_on}
+      on.change={if checked { chime.ring() }}
+    />
+    "Chime"
+  </label>
 }

@@ -2,6 +2,7 @@
 import router
 import ../../src/account
 import ../../src/standing { OwnTicket }
+import ./alerts { Alerts }
 import ./away { WaitingAway }
 import ./joining { Joining }
 import ./layout { Shell }
@@ -29,6 +30,7 @@ view TicketScreen() at "/ticket" in Shell {
 }
 
 view MyTicket(mine: OwnTicket?) {
+  if mine is some(ticket) { <Alerts ticket={ticket}/> }
   <main class="flow customer">
     if mine is some(ticket) and ticket.stage is :waiting(waiting) {
       if waiting.away is some(away) {

@@ -3,6 +3,7 @@ import widgets/dialog
 import ../../share/forecast
 import ../../src/standing { OwnTicket, Waiting }
 import ../../src/tickets
+import ./alerts { AlertSwitch }
 import ./errand_form { ErrandForm }
 import ./stubs { Stubs }
 import ./ticket_card { TicketCard }
@@ -24,6 +25,7 @@ pub view WaitingHere(ticket: OwnTicket, waiting: Waiting) {
           "Stay close to the desks."
         }
       </TicketCard>
+      <AlertSwitch/>
     </div>
     <div class="stack details">
       if waiting.places_lost > 0 {
