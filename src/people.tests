@@ -2,6 +2,7 @@ import test_tabs { open_tab }
 import server/scenarios { TestClient, anonymous, checkpoint }
 import ./account { mailed_code, signed_in }
 import ./main { play }
+import ./overview { rows }
 import ./people
 import ./reset
 import ./roles { Role }
@@ -34,9 +35,13 @@ test "an admin invites someone as a clerk, demotes them, and disables them"
 
     ann = signed_in("ann")
     expect ann.send(Server.people.list()).size == 2
-    office.click("Make ann@example.com customer")
+    office.click("Actions for ann@example.com")
+    office.click("Make customer")
     expect ann.send(Server.people.list()) fails e and e.kind is :forbidden
-    office.click("Disable ann@example.com")
+    office.click("Actions for ann@example.com")
+    office.click("Disable")
+    expect rows(office)
+      == ["Admin admin@example.com admin", "ann ann@example.com customer, disabled"]
     expect ann.send(Server.people.list()) fails e and e.kind is :signed_out
   })
 }

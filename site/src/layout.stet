@@ -63,3 +63,8 @@ pub view Narrow(children: view()) in Layout { <main class="flow narrow">children
 // An input and its label. If what's typed is refused, Stet puts the reason after the label, inside
 // the div.
 pub view Field(label: Str, ...input) {<div><label>{label} <input .../></label></div>}
+
+// The two lines of a table's main cell.
+pub view Described(title: Str, detail: Str) {
+  <div class="described"><strong>{title}</strong><p class="muted">{detail}</p></div>
+}

@@ -6,6 +6,7 @@ import widgets/menus
 import ../../share/lateness
 import ../../src/overview { Customer, Overview, Queued }
 import ./desk_panel { mark_no_show }
+import ./layout { Described }
 import ./paper { PaperErrandDialog, PaperTicketButton }
 import ./stubs { Stub }
 import ./wording
@@ -81,10 +82,6 @@ view Actions(queued: Queued, minute: Moment, on.step_out) {
       <menus.MenuItem on.click={await mark_no_show(@customer)}>"Mark as a no-show"</menus.MenuItem>
     }
   </menus.Menu>
-}
-
-pub view Described(title: Str, detail: Str) {
-  <div class="described"><strong>{title}</strong><p class="muted">{detail}</p></div>
 }
 
 view Status(queued: Queued, minute: Moment) {

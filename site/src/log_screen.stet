@@ -4,8 +4,7 @@ import time
 import extra/data_table { FilterOption }
 import ../../src/history { Ended }
 import ../../src/standing { Outcome }
-import ./layout { Shell }
-import ./line_table { Described }
+import ./layout { Described, Shell }
 import ./stubs { Stub }
 import ./wording
 
