@@ -23,6 +23,7 @@ button.big { width: 100%; min-height: 3.25rem; font-size: 1.1rem; font-weight: 6
 @media (min-width: 62rem) { .desk { grid-template-columns: 21rem minmax(0, 1fr); padding: 2rem } }
 .described { padding-block: .25rem; overflow-wrap: anywhere }
 td:has(> .described) { grid-column: 1 / -1; flex-basis: 100% }
+td:has(> .described)::before { display: none }
 .described strong { font-weight: 600 }
 
 .sign-in { width: 100%; max-width: 24rem; margin-inline: auto }

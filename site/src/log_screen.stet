@@ -69,7 +69,7 @@ fn average(lengths: [Duration]) -> Text {
 view LogTable(tickets: List<Ended>) {
   live outcomes = Outcome.all.map(it => FilterOption { value: it.name, label: label_of(it) })
   live columns = [
-    data_table.column("customer.number", "Ticket"),
+    data_table.column("customer.number", "Ticket", width: 96),
     data_table.column("customer.name", "Customer", cell_class: "wrap", also_shows: [
       "customer.reason",
     ]),

@@ -1,3 +1,3 @@
 .paper { width: 28rem }
-.issued { text-align: center }
+.issued { gap: 1.25rem; text-align: center }
 .issued p { font-size: 3.5rem }
