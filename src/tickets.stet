@@ -12,14 +12,27 @@ pub type Reason = state.Reason
 // No account has this id, so only clerks can read a paper ticket's request.
 const paper_owner = "clerks"
 
+const max_per_hour = 10
+
 // Returns the new ticket's number.
 export mutation join(user: User, edit db: State, edit tx: Tx, reason: Reason) -> Int {
   if db.open_ticket_of(user.id) is some(held) {
     fail calls.invalid("You already have ticket {held.number}.")
   }
 
+  if has_taken_too_many(db, user.id, tx.now) {
+    fail calls.invalid("You've had a lot of tickets in the last hour. Please ask a clerk for one.")
+  }
+
   name = db.names.get(user.id) else panic("every account has a name")
   issue(edit db, user.id, Request { name, reason }, tx.now)
+}
+
+// Otherwise one person could use up the day's numbers, and fill the log, by joining and leaving.
+fn has_taken_too_many(db: State, customer_id: Str, now: Moment) -> Bool {
+  latest =
+    db.log.all_with_key(it => it.customer, customer_id).reversed().limit(max_per_hour).values()
+  latest.count(entry => now - entry.ticket.joined_at < 1h) == max_per_hour
 }
 
 // For someone who has no phone or no account. Clerks step out and come back for them.

@@ -27,6 +27,19 @@ test "tickets are numbered in order of arrival, and nobody gets a second" {
   })
 }
 
+test "nobody takes more than ten tickets in an hour" {
+  play(() => {
+    ann = joined("ann")
+    for _ in 0..10 {
+      ann.send(Server.tickets.leave(ann.send(Server.tickets.join("Hmm"))))
+    }
+
+    expect ann.send(Server.tickets.join("Hmm")) fails e and e.message.contains("a lot of tickets")
+    wait_until("10:01")
+    expect ann.send(Server.tickets.join("Hmm")) == 11
+  })
+}
+
 test "a ticket is issued once, even if it's asked for again after a restart" {
   play(() => {
     same_call = joined("ann").with_header("idempotency-key", "first")
