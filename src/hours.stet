@@ -1,7 +1,7 @@
 // Opening the line, closing it, and ending the day.
 import calls { Seen }
 import server/backend { Staff, Tx }
-import ./state { Entry, State }
+import ./state { State }
 
 // Closing only stops new tickets. Those who have one are still served.
 export mutation set_open(_clerk: Staff, edit db: State, is_open: Bool) { db.is_open = is_open }
@@ -15,8 +15,5 @@ export mutation end_day(_clerk: Staff, edit db: State, edit tx: Tx, seen: Seen<L
   }
 
   seen.check_unchanged(db.line.tickets.map(ticket => ticket.id))
-
-  for ticket in db.line.start_over() {
-    db.log.insert(ticket.id, Entry { ticket, call: none, outcome: :turned_away, ended_at: tx.now })
-  }
+  db.turn_everyone_away(tx.now)
 }

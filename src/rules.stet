@@ -44,8 +44,26 @@ pub fn drops_nobody(before: State, after: State, tx: Tx) -> Bool {
     after.line.has(ticket.id)
       or after.visits.has(ticket.id)
       or holds(tx, ticket)
-      or (ticket.errand is some(errand) and tx.now - errand.back_at >= 30m)
+      or minutes_late(ticket, tx.now) >= 30
   })
+}
+
+// A Line keeps everyone who has lost no places ahead of all later arrivals. This adds that a place
+// is lost only for five full minutes past the stated time, by the server's clock.
+pub fn costs_only_lateness(before: State, after: State, tx: Tx) -> Bool {
+  after.line.tickets.all(ticket => {
+    ticket.places_lost == 0 or before.line.tickets.any(was => {
+      was.id == ticket.id and ticket.places_lost - was.places_lost <= minutes_late(was, tx.now) / 5
+    })
+  })
+}
+
+fn minutes_late(ticket: Ticket, now: Moment) -> Int {
+  if ticket.errand is some(errand) and now > errand.back_at {
+    (now - errand.back_at) / 1m
+  } else {
+    0
+  }
 }
 
 pub fn calls_in_turn(before: State, after: State) -> Bool {

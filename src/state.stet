@@ -86,6 +86,10 @@ pub State is saved_state.Stored {
     )
     proved require by_holder
 
+    for_lateness =
+      tx.keeps_rule("only lateness costs a place", rules.costs_only_lateness(before, after, tx))
+    proved require for_lateness
+
     in_turn = tx.keeps_rule("whoever is called was next", rules.calls_in_turn(before, after))
     proved require in_turn
 
@@ -121,4 +125,18 @@ pub fn State.open_ticket_of(self, customer_id: Str) -> Ticket? {
 pub fn State.end_in_line(edit self, position: Size, outcome: Outcome, now: Moment) {
   ticket = @line.remove(position)
   @log.insert(ticket.id, Entry { ticket, call: none, outcome, ended_at: now })
+}
+
+pub fn State.turn_everyone_away(edit self, now: Moment) {
+  claim every ticket in old @line.tickets { @log.has(ticket.id) }
+
+  left_over = @line.start_over()
+  for done, ticket in left_over {
+    invariant every i in 0..done { @log.has(left_over[i].id) }
+    invariant every id: Int {
+      if (old @log).has(id) { identical(@log.row(id), (old @log).row(id)) }
+    }
+
+    @log.insert(ticket.id, Entry { ticket, call: none, outcome: :turned_away, ended_at: now })
+  }
 }

@@ -4,15 +4,17 @@ import ./line { Errand }
 
 const noon = Moment.epoch() + 12h
 
-// Ann's ticket, 1, is in the log. Kim has Bo's, 2, at desk 1. Cy's and Di's, 3 and 4, are in line.
+// Ann's ticket, 1, is in the log. Kim has Bo's, 2, at desk 1. Cy, Di and Ed are in line, but Cy is
+// out, and four minutes late.
 fn sample() -> State {
   var db = State {}
-  for customer in ["ann", "bo", "cy", "di"] {
+  for customer in ["ann", "bo", "cy", "di", "ed"] {
     db.requests.insert(db.line.join(customer, noon).id, request_of(customer))
   }
 
   log_as(edit db, db.line.remove(0), :left)
   seat(edit db, db.line.remove(0), "kim", 1)
+  db.line.step_out(0, Errand { left_at: noon - 1h, back_at: noon - 4m })
   db
 }
 
@@ -48,8 +50,8 @@ test "a request keeps its owner" {
 }
 
 test "only a clerk calls or ends a visit" {
-  expect broken_by("lee", db => seat(edit db, db.line.remove(0), "lee", 2)) is none
-  expect broken_by("cy", db => seat(edit db, db.line.remove(0), "lee", 2))
+  expect broken_by("lee", db => seat(edit db, db.line.remove(1), "lee", 2)) is none
+  expect broken_by("cy", db => seat(edit db, db.line.remove(1), "lee", 2))
     == "only a clerk calls or ends a visit"
 }
 
@@ -73,13 +75,19 @@ test "nobody is dropped from the line" {
     == "nobody is dropped from the line"
 }
 
+test "only lateness costs a place" {
+  expect broken_by("cy", db => { _ = db.line.come_back(0, noon) }) is none
+  expect broken_by("cy", db => { _ = db.line.come_back(0, noon + 1m) })
+    == "only lateness costs a place"
+}
+
 test "whoever is called was next" {
-  expect broken_by("lee", db => seat(edit db, db.line.remove(1), "lee", 2))
+  expect broken_by("lee", db => seat(edit db, db.line.remove(each(0, 2)), "lee", 2))
     == "whoever is called was next"
 }
 
 test "a ticket can't be called and stay in the line" {
-  expect broken_by("lee", db => seat(edit db, db.line.tickets[0], "lee", 2))
+  expect broken_by("lee", db => seat(edit db, db.line.tickets[1], "lee", 2))
     == "no ticket is called twice"
 }
 
@@ -97,6 +105,6 @@ test "nobody holds two tickets" {
 
 test "each clerk and desk has one customer" {
   (clerk_id, desk) = each(("kim", 2), ("lee", 1))
-  expect broken_by("lee", db => seat(edit db, db.line.remove(0), clerk_id, desk))
+  expect broken_by("lee", db => seat(edit db, db.line.remove(1), clerk_id, desk))
     == "each clerk and desk has one customer"
 }
