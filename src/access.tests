@@ -1,4 +1,5 @@
 import server/access_test { Customer }
+import server/request_search
 import server/scenarios { anonymous }
 import server/two_worlds
 import ./account { joined, signed_in }
@@ -18,6 +19,11 @@ test "each route keeps users apart" with scenarios {
     :shared("/_calls/reset/*"),
     :shared("/_calls/tickets/join"),  // Everyone joins the same line.
   ])
+}
+
+test "no request breaks a rule or gets a 500" (seed: request_search.Seed) with scenarios {
+  set_time_limit(5m)
+  request_search.run(play, seed, set_up_users)
 }
 
 // This plays a scene twice, changing only a secret, and fails if any route then sends an outsider
@@ -67,9 +73,10 @@ fn set_up_users(name: Str) -> Customer {
   expect signed_out.post("/_calls/sign_out", "").status() == 204
   ((colleague, _), (leaver, leaver_id)) =
     (invited("clerk-{name}", :clerk), invited("left-{name}", :clerk))
+  _ = colleague.send(Server.tickets.issue_on_paper("Mr Ito", "Bus pass"))
   id = user.send(Server.tickets.join("Permit for {name}"))
   user.send(Server.errands.step_out(id, at("10:30")))
-  _ = user.send(Server.errands.come_back(id))
+  _ = desk.serve_next(colleague)
   Customer {
     people: [user],
     staff: [copy admin, copy colleague],  // They may see every user's data.
