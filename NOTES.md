@@ -22,3 +22,19 @@ The line:
 7. Nobody holds two tickets at once, and no two people who are waiting have the same number.
 8. A ticket never just vanishes. It's in the line, at a desk or in the log, and the log is never rewritten.
 9. Only clerks and I can read the reason for my visit.
+10. While the line is open, nobody can drop me from it unless I'm half an hour late.
+
+## Other rules
+- A reason has up to 140 characters.
+- A return time has to be within two hours, and is rounded up to a whole minute. It can't be changed once you're out, but you can step out again after coming back.
+- Lateness is charged when you come back. If there are too few people behind you, the rest is forgiven.
+- A no-show can't be undone, so that customer has to take a new ticket.
+- Any clerk may end any visit, so that an abandoned desk can be freed.
+- Desks are numbered from 1 to 20, and each device remembers its own.
+- The line holds 500 people, and an account can take ten tickets in an hour.
+- A new server's line is open. Closing it stops new tickets, including paper ones, and those in line are still served.
+- Ending the day turns away whoever is left, even if they're out and not yet due, and starts the numbers again from 1. The line has to be closed and the desks free. Nothing ends or restarts by itself at midnight.
+- Estimates use the average visit of the last hour, or five minutes if there was none, shared among the clerks who are serving or have served in the last ten minutes.
+- For four hours after their ticket ends, a customer is told how it ended.
+- Alerts have to be switched on after each reload, and need the page to stay open.
+- The log keeps names and reasons for good. Its days are in the clerk's time zone, and its averages cover those who were served, with errands counted as waiting.
