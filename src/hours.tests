@@ -1,12 +1,24 @@
 import test_tabs { css, open_tab }
-import server/scenarios { wait }
+import server/scenarios { TestClient, wait }
 import ./account { joined }
+import ./board { stubs }
 import ./desk
 import ./main { play }
 import ./people { clerk }
 import ./tickets { in_line }
 
 with scenarios
+
+// After this, ids and numbers differ, so a scene notices if one is used for the other.
+pub fn begin_second_day(clerk: TestClient) {
+  for _ in 0..9 {
+    clerk.send(Server.tickets.leave(clerk.send(Server.tickets.issue_on_paper("Early", "Bird"))))
+  }
+
+  clerk.send(Server.hours.set_open(false))
+  clerk.send(Server.hours.end_day(Seen.of(List<Int>())))
+  clerk.send(Server.hours.set_open(true))
+}
 
 test "a closed line serves those who are in it, and takes nobody new" with test_tabs {
   play(() => {
@@ -54,6 +66,33 @@ test "ending the day tells those who are left, and starts the numbers again" wit
     expect tab.texts(css(".who")) == ["1 bo Pay a fine"] and screen.texts(css("li")) == ["1 Desk 1"]
     tab.click("Finish visit")
     expect tab.is_visible("Nobody is here to call.")
+  })
+}
+
+test "on the second day, each button still acts on the ticket that it shows" with test_tabs {
+  play(() => {
+    (kim, lee) = (clerk("kim"), clerk("lee"))
+    begin_second_day(kim)
+    (phone, bo, cy) = (in_line("ann").open_tab("/"), in_line("bo"), in_line("cy"))
+    phone.click("Step out until 9:20 AM")
+    _ = lee.send(Server.desk.call_next(2))
+
+    tab = kim.open_tab("/desk")
+    tab.click("Call next")
+    expect tab.texts(css("dd")) == ["0", "1", "About 3 min"]  // Two clerks share five minutes.
+    tab.click("Actions for desk 2")
+    tab.click("Finish their visit")
+    wait(2s)
+    expect stubs(phone, "Went ahead") == ["2", "3"]
+    tab.click("No-show")
+    tab.click("Mark no-show")
+    expect bo.open_tab("/").has_text(css(".alert"), "Ticket 2: Your visit is finished")
+    expect cy.open_tab("/").has_text(css(".alert"), "Ticket 3: We missed you")
+
+    wait(2s)
+    phone.click("Leave the line")
+    phone.click("Give it up")
+    expect phone.is_visible("Ticket 1: You've left the line.")
   })
 }
 

@@ -5,6 +5,7 @@ import ./main { at, play, wait_until }
 import ./overview { rows }
 import ./people { clerk }
 import ./errands
+import ./hours
 
 with scenarios
 
@@ -54,7 +55,9 @@ test "a ticket is issued once, even if it's asked for again after a restart" {
 test "a clerk hands out a paper ticket, and steps out, comes back and leaves for it"
     with test_tabs {
   play(() => {
-    tab = clerk("kim").open_tab("/desk")
+    kim = clerk("kim")
+    hours.begin_second_day(kim)
+    tab = kim.open_tab("/desk")
     tab.click("Paper ticket")
     tab.type("Their name", "Mr Ito")
     tab.type("What they need", "Bus pass")
