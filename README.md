@@ -29,7 +29,7 @@ Then open http://127.0.0.1:8081, and sign in as that admin. To be a customer too
 | The public screen gets no names, reasons or return times | Only tested |
 | Everyone behind you is counted among those who may go ahead | Proved for the function that divides them into "likely" and "could". The rest of what screens show is only tested, including every estimate |
 
-The proofs trust Stet's store and sign-in. They rule out wrong changes, and it's the tests that show that the right ones go through, with races, lost replies and crashes too. No test listens to the chime.
+The proofs trust Stet's store and sign-in, and measure lateness from the saved return time. That this is the time you gave is only tested. Proofs rule out wrong changes, and it's the tests that show that the right ones go through, with races, lost replies and crashes too. No test listens to the chime.
 
 ## Reading the code
 
