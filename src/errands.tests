@@ -36,6 +36,19 @@ test "twelve minutes late costs two places, however often you press the button" 
   })
 }
 
+test "a second errand costs nothing, even after a late one" {
+  play(() => {
+    (kim, ann) = (clerk("kim"), in_line("ann"))
+    for name in ["bo", "cy", "di"] { _ = in_line(name) }
+    ann.send(Server.errands.step_out(1, at("09:20")))
+    wait_until("09:25")
+    expect ann.send(Server.errands.come_back(1)) == 1
+    ann.send(Server.errands.step_out(1, at("09:40")))
+    expect ann.send(Server.errands.come_back(1)) == 0
+    expect List.filled_by(4, _ => serve_next(kim)) == [2, 1, 3, 4]
+  })
+}
+
 test "a return time has to be in the next two hours, and can't be put off" {
   play(() => {
     ann = in_line("ann")

@@ -10,6 +10,13 @@ fn numbers(line: Line) -> List<Int> { line.tickets.map(ticket => ticket.number) 
 
 fn out_for(length: Duration) -> Errand { Errand { left_at: opening, back_at: opening + length } }
 
+// No real code may do this. It's for tests that break a rule on purpose.
+pub fn move_ticket(edit line: Line, from: Size, to: Size) {
+  var tickets = line.tickets
+  tickets.insert(to, tickets.remove(from))
+  line = Line { ..line, tickets }
+}
+
 test "someone who is out is passed over, and is next once they're back on time" {
   var line = line_of(3)
   line.step_out(0, out_for(10m))

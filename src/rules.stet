@@ -48,14 +48,48 @@ pub fn drops_nobody(before: State, after: State, tx: Tx) -> Bool {
   })
 }
 
-// A Line keeps everyone who has lost no places ahead of all later arrivals. This adds that a place
-// is lost only for five full minutes past the stated time, by the server's clock.
+// A Line keeps everyone whose `places_lost` is 0 ahead of all later arrivals. This adds that the
+// count only goes up for five full minutes past the stated time, by the server's clock.
 pub fn costs_only_lateness(before: State, after: State, tx: Tx) -> Bool {
   after.line.tickets.all(ticket => {
     ticket.places_lost == 0 or before.line.tickets.any(was => {
       was.id == ticket.id and ticket.places_lost - was.places_lost <= minutes_late(was, tx.now) / 5
     })
   })
+}
+
+// This is about the order itself, whatever `places_lost` says. Whoever is ahead of you now was
+// ahead of you before, or else was in one of the places that you've just forfeited.
+pub fn lets_nobody_overtake(before: State, after: State, tx: Tx) -> Bool {
+  moves = moves_of(before, after, tx.now)
+  every behind in 0..moves.size {
+    every ahead in 0..behind {
+      moves[ahead].from - moves[behind].from <= moves[behind].forfeit
+    }
+  }
+}
+
+// If you've just forfeited places, nobody who was in them, or ahead of them, is behind you.
+pub fn charges_in_full(before: State, after: State, tx: Tx) -> Bool {
+  moves = moves_of(before, after, tx.now)
+  every ahead in 0..moves.size {
+    moves[ahead].forfeit == 0 or every behind in ahead + 1..moves.size {
+      moves[behind].from - moves[ahead].from > moves[ahead].forfeit
+    }
+  }
+}
+
+// Where a ticket was before a change, and how many places it owes for coming back in that change.
+data Move { from: Size, forfeit: Int }
+
+fn moves_of(before: State, after: State, now: Moment) -> List<Move> {
+  after.line.tickets.map(ticket => move_of(before.line.tickets, ticket, now))
+}
+
+// A newcomer comes from behind everyone.
+fn move_of(was: [Ticket], ticket: Ticket, now: Moment) -> Move {
+  from = was.find_where(it => it.id == ticket.id) else return Move { from: was.size, forfeit: 0 }
+  Move { from, forfeit: if ticket.errand is none { minutes_late(was[from], now) / 5 } else { 0 } }
 }
 
 fn minutes_late(ticket: Ticket, now: Moment) -> Int {

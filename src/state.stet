@@ -89,6 +89,13 @@ pub State is saved_state.Stored {
       tx.keeps_rule("only lateness costs a place", rules.costs_only_lateness(before, after, tx))
     proved require for_lateness
 
+    in_order =
+      tx.keeps_rule("nothing else moves anyone back", rules.lets_nobody_overtake(before, after, tx))
+    proved require in_order
+
+    in_full = tx.keeps_rule("lateness is charged in full", rules.charges_in_full(before, after, tx))
+    proved require in_full
+
     in_turn = tx.keeps_rule("whoever is called was next", rules.calls_in_turn(before, after))
     proved require in_turn
 

@@ -1,6 +1,6 @@
 // These tests break each rule on purpose. The mutations never do, so nothing else would notice if a
 // rule were weakened or removed.
-import ./line { Errand }
+import ./line { Errand, move_ticket }
 
 const noon = Moment.epoch() + 12h
 
@@ -32,9 +32,12 @@ fn log_as(edit db: State, take ticket: Ticket, outcome: Outcome) {
 
 // Returns the name of the rule that the edit breaks, if any. Lee is a clerk.
 fn broken_by(user_id: Str, make_edit: fn(edit State)) -> Text? {
-  before = sample()
+  broken_from(sample(), noon, user_id, make_edit)
+}
+
+fn broken_from(before: State, now: Moment, user_id: Str, make_edit: fn(edit State)) -> Text? {
   role: Role = if user_id == "lee" { :clerk } else { :customer }
-  var after = copy before, tx = saved_state.fake_tx(user_id, noon, role.rank())
+  var after = copy before, tx = saved_state.fake_tx(user_id, now, role.rank())
   make_edit(edit after)
   saved_state.run_rules(before, after, edit tx)
   tx.broken_rule.map(rule => "{rule.text()}")
@@ -79,6 +82,41 @@ test "only lateness costs a place" {
   expect broken_by("cy", db => { _ = db.line.come_back(0, noon) }) is none
   expect broken_by("cy", db => { _ = db.line.come_back(0, noon + 1m) })
     == "only lateness costs a place"
+}
+
+test "nothing else moves anyone back, even if they've lost a place before" {
+  var before = sample()
+  expect before.line.come_back(0, noon + 1m) == 1  // The line is now Di, Cy, Ed.
+  rule = "nothing else moves anyone back"
+  expect broken_from(before, noon, each("cy", "ed", "lee"), db => move_ticket(edit db.line, 1, 2))
+    == rule
+
+  _ = before.line.remove(2)
+  newcomer_ahead = broken_from(before, noon, "ann", db => {
+    _ = db.line.join("ann", noon)
+    move_ticket(edit db.line, 2, 1)
+  })
+
+  expect newcomer_ahead == rule
+}
+
+test "a late returner moves back no further than they owe" {
+  now = noon + 6m - 1ms  // Cy is almost ten minutes late.
+  expect broken_from(sample(), now, "cy", db => { _ = db.line.come_back(0, now) }) is none
+  one_further = broken_from(sample(), now, "cy", db => {
+    _ = db.line.come_back(0, now)
+    move_ticket(edit db.line, 1, 2)
+  })
+
+  expect one_further == "nothing else moves anyone back"
+}
+
+test "lateness is charged in full" {
+  now = noon + each(6m, 1_000_000h)
+  expect broken_from(sample(), now, "cy", db => { _ = db.line.come_back(0, now) }) is none
+  backdated = noon + each(0m, 1m)
+  expect broken_from(sample(), now, "cy", db => { _ = db.line.come_back(0, backdated) })
+    == "lateness is charged in full"
 }
 
 test "whoever is called was next" {
