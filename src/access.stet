@@ -3,6 +3,7 @@
 import calls
 import server/backend { User }
 import server/private_rows
+import ./line { Ticket }
 import ./roles { Role }
 import ./state { Request, State }
 
@@ -20,14 +21,15 @@ pub fn request(db: State, user: User, id: Int) -> Request {
   stored.read(reader) else fail calls.not_found()
 }
 
+pub spec fn holds(user: User, ticket: Ticket) -> Bool {
+  ticket.customer_id == user.id or (ticket.customer_id is none and user.role >= Role.clerk.rank())
+}
+
 // Returns a ticket's position in the line, if the user may step out, come back or leave with it.
 // That's its holder, or a clerk if it's a paper ticket.
 pub fn held_position(db: State, user: User, id: Int) -> Size {
   claim if succeeds {
-    db.line.tickets.get(result) is some(held)
-      and held.id == id
-      and (held.customer_id == user.id
-        or (held.customer_id is none and user.role >= Role.clerk.rank()))
+    db.line.tickets.get(result) is some(held) and held.id == id and holds(user, held)
   }
 
   if db.line.position_of(id) is some(position) {

@@ -42,6 +42,15 @@ pub type Line {
       @tickets[behind].places_lost > 0 or @tickets[ahead].id < @tickets[behind].id
     }
   }
+  // No other method starts, ends or changes an errand.
+  claim every method except [step_out, come_back] { keeps_errands(old self, self) }
+
+spec fn keeps_errands(before: Line, after: Line) -> Bool {
+  every ticket in after.tickets {
+    (ticket.id > before.last_id and ticket.errand is none)
+      or any was in before.tickets { was.id == ticket.id and was.errand == ticket.errand }
+  }
+}
 
 pub Line is store.Row
 

@@ -13,12 +13,18 @@ import server/http
 import server/private_rows
 import server/saved_state
 import ./access
+import ./errands
+import ./line
 import ./people
 import ./routes
 import ./state { database }
 
 // Only access.request can look inside a saved request.
 claim never uses private_rows.read_as except [access.request]
+
+// Nothing starts or ends an errand but these two mutations, whose claims say what they save.
+claim never uses line.Line.step_out except [errands.step_out]
+claim never uses line.Line.come_back except [errands.come_back]
 
 fn main() {
   system.private_file_modes()  // so that this machine's other users can't read what it saves

@@ -92,6 +92,26 @@ fn move_of(was: [Ticket], ticket: Ticket, now: Moment) -> Move {
   Move { from, forfeit: if ticket.errand is none { minutes_late(was[from], now) / 5 } else { 0 } }
 }
 
+// If a return time could be put off, nobody would ever be late. Ending the errand to start another
+// takes two changes, and the first is charged.
+pub fn keeps_return_times(before: State, after: State) -> Bool {
+  before.line.tickets.all(was => {
+    was.errand is none or after.line.tickets.all(ticket => {
+      ticket.id != was.id or ticket.errand is none or ticket.errand == was.errand
+    })
+  })
+}
+
+// Nobody is late the moment that they leave, or holds a place all day. The extra minute is for
+// rounding up.
+pub fn starts_errands_now(before: State, after: State, tx: Tx) -> Bool {
+  after.line.tickets.all(ticket => {
+    errand = ticket.errand else return true
+    before.line.tickets.any(was => was.id == ticket.id and was.errand is not none)
+      or (errand.left_at == tx.now and 0s < errand.back_at - tx.now < 2h + 1m)
+  })
+}
+
 fn minutes_late(ticket: Ticket, now: Moment) -> Int {
   if ticket.errand is some(errand) and now > errand.back_at {
     (now - errand.back_at) / 1m

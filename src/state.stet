@@ -96,6 +96,16 @@ pub State is saved_state.Stored {
     in_full = tx.keeps_rule("lateness is charged in full", rules.charges_in_full(before, after, tx))
     proved require in_full
 
+    times_kept =
+      tx.keeps_rule("a return time can't be changed", rules.keeps_return_times(before, after))
+    proved require times_kept
+
+    due_soon = tx.keeps_rule(
+      "a new errand ends in the next two hours",
+      rules.starts_errands_now(before, after, tx),
+    )
+    proved require due_soon
+
     in_turn = tx.keeps_rule("whoever is called was next", rules.calls_in_turn(before, after))
     proved require in_turn
 

@@ -66,7 +66,7 @@ test "only a clerk opens or closes the line" {
 test "only its holder changes a waiting ticket" {
   (errand, rule) =
     (Errand { left_at: noon, back_at: noon + 1h }, "only its holder changes a waiting ticket")
-  expect broken_by("cy", db => db.line.step_out(0, errand)) is none
+  expect broken_by("di", db => db.line.step_out(1, errand)) is none
   expect broken_by(each("di", "lee"), db => db.line.step_out(0, errand)) == rule
   expect broken_by("di", db => db.end_in_line(0, :left, noon)) == rule
   expect broken_by("di", db => { _ = db.line.join(none, noon) }) == rule
@@ -117,6 +117,22 @@ test "lateness is charged in full" {
   backdated = noon + each(0m, 1m)
   expect broken_from(sample(), now, "cy", db => { _ = db.line.come_back(0, backdated) })
     == "lateness is charged in full"
+}
+
+test "a return time can't be changed" {
+  errand = Errand { left_at: each(noon - 1h, noon), back_at: each(noon - 5m, noon - 3m, noon + 1h) }
+  expect broken_by("cy", db => db.line.step_out(0, errand)) == "a return time can't be changed"
+}
+
+fn broken_by_errand(left_at: Moment, back_at: Moment) -> Text? {
+  broken_by("di", db => db.line.step_out(1, Errand { left_at, back_at }))
+}
+
+test "a new errand ends in the next two hours" {
+  rule = "a new errand ends in the next two hours"
+  for length in [1ms, 121m - 1ms] { expect broken_by_errand(noon, noon + length) is none }
+  for length in [-5m, 0s, 121m] { expect broken_by_errand(noon, noon + length) == rule }
+  expect broken_by_errand(noon - 1m, noon + 1h) == rule
 }
 
 test "whoever is called was next" {
