@@ -10,11 +10,15 @@ fn numbers(line: Line) -> List<Int> { line.tickets.map(ticket => ticket.number) 
 
 fn out_for(length: Duration) -> Errand { Errand { left_at: opening, back_at: opening + length } }
 
-// No real code may do this. It's for tests that break a rule on purpose.
+// No real code may do what these two do. They're for tests that break a rule on purpose.
 pub fn move_ticket(edit line: Line, from: Size, to: Size) {
   var tickets = line.tickets
   tickets.insert(to, tickets.remove(from))
   line = Line { ..line, tickets }
+}
+
+pub fn forge_ticket(edit line: Line, position: Size, forge: fn(edit Ticket)) {
+  forge(edit line.tickets[position])
 }
 
 test "someone who is out is passed over, and is next once they're back on time" {

@@ -2,7 +2,7 @@
 import server/saved_state { Tx }
 import ./line { Ticket }
 import ./roles { Role }
-import ./state { State }
+import ./state { paper_owner, State }
 
 fn is_clerk(tx: Tx) -> Bool { tx.role >= Role.clerk.rank() }
 
@@ -15,6 +15,39 @@ pub fn requests_keep_owners(before: State, after: State) -> Bool {
   after.requests.all_changes(before.requests, (_, old_row, new_row) => {
     old_row is none or old_row?.owner == new_row?.owner
   })
+}
+
+// A request is only saved along with its new ticket, and belongs to whoever holds that.
+pub fn saves_requests_for_holders(before: State, after: State) -> Bool {
+  are_new = after.requests.all_changes(before.requests, (id, _, _) => {
+    id > before.line.last_id and after.line.has(id)
+  })
+
+  are_new and after.line.tickets.all(ticket => {
+    ticket.id <= before.line.last_id
+      or after.requests.get(ticket.id)?.owner == (ticket.customer_id else paper_owner)
+  })
+}
+
+// Otherwise a clerk could make someone's ticket a paper one, and then do as they like with it.
+pub fn tickets_keep_holders(before: State, after: State) -> Bool {
+  was = before.line.tickets
+  in_line = after.line.tickets.all(ticket => {
+    ticket.id > before.line.last_id or was.any(it => is_same_ticket(it, ticket))
+  })
+
+  in_line and after.log.all_changes(before.log, (id, _, row) => {
+    entry = row else return true
+    (entry.ticket.id == id and was.has(entry.ticket))
+      or before.visits.get(id)?.ticket == entry.ticket
+  })
+}
+
+fn is_same_ticket(a: Ticket, b: Ticket) -> Bool {
+  a.id == b.id
+    and a.number == b.number
+    and a.customer_id == b.customer_id
+    and a.joined_at == b.joined_at
 }
 
 pub fn is_by_clerk(before: State, after: State, tx: Tx) -> Bool {

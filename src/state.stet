@@ -19,6 +19,9 @@ pub type Reason = Text
 // Who has come, and why.
 pub data Request { name: UserName, reason: Reason }
 
+// No account has this id, so only clerks can read a paper ticket's request.
+pub const paper_owner = "clerks"
+
 pub data Call { clerk_id: Text, desk: Desk, at: Moment }
 
 // A ticket that has been called, and isn't finished with.
@@ -71,7 +74,10 @@ pub State is saved_state.Stored {
   // nothing is saved.
   fn rules(before: State, after: State, edit tx: saved_state.Tx) {
     tx.guard_rule("only clerks can set someone else's name", rules.sets_own_name(before, after, tx))
-    tx.guard_rule("a request keeps its owner", rules.requests_keep_owners(before, after))
+
+    owners_kept =
+      tx.keeps_rule("a request keeps its owner", rules.requests_keep_owners(before, after))
+    proved require owners_kept
 
     by_clerk =
       tx.keeps_rule("only a clerk calls or ends a visit", rules.is_by_clerk(before, after, tx))
@@ -118,6 +124,18 @@ pub State is saved_state.Stored {
     not_dropped =
       tx.keeps_rule("nobody is dropped from the line", rules.drops_nobody(before, after, tx))
     proved require not_dropped
+
+    holders_kept = tx.keeps_rule(
+      "a ticket keeps its holder and its number",
+      rules.tickets_keep_holders(before, after),
+    )
+    proved require holders_kept
+
+    for_holders = tx.keeps_rule(
+      "a request belongs to its ticket's holder",
+      rules.saves_requests_for_holders(before, after),
+    )
+    proved require for_holders
   }
 
   fn invariants(_before: State, after: State, edit checks: saved_state.Checks) {
@@ -151,6 +169,12 @@ pub fn State.turn_everyone_away(edit self, now: Moment) {
     invariant every i in 0..done { @log.has(left_over[i].id) }
     invariant every id: Int {
       if (old @log).has(id) { identical(@log.row(id), (old @log).row(id)) }
+    }
+
+    invariant every id: Int {
+      if @log.row(id) is some(entry) and not (old @log).has(id) {
+        entry.ticket.id == id and left_over.has(entry.ticket)
+      }
     }
 
     @log.insert(ticket.id, Entry { ticket, call: none, outcome: :turned_away, ended_at: now })

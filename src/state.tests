@@ -1,6 +1,6 @@
 // These tests break each rule on purpose. The mutations never do, so nothing else would notice if a
 // rule were weakened or removed.
-import ./line { Errand, move_ticket }
+import ./line { Errand, forge_ticket, move_ticket }
 
 const noon = Moment.epoch() + 12h
 
@@ -8,14 +8,16 @@ const noon = Moment.epoch() + 12h
 // out, and four minutes late.
 fn sample() -> State {
   var db = State {}
-  for customer in ["ann", "bo", "cy", "di", "ed"] {
-    db.requests.insert(db.line.join(customer, noon).id, request_of(customer))
-  }
+  for customer in ["ann", "bo", "cy", "di", "ed"] { issue(edit db, customer, customer) }
 
   log_as(edit db, db.line.remove(0), :left)
   seat(edit db, db.line.remove(0), "kim", 1)
   db.line.step_out(0, Errand { left_at: noon - 1h, back_at: noon - 4m })
   db
+}
+
+fn issue(edit db: State, customer_id: Text?, owner: Str) {
+  db.requests.insert(db.line.join(customer_id, noon).id, request_of(owner))
 }
 
 fn request_of(owner: Str) -> Private<Request> {
@@ -50,6 +52,28 @@ test "only clerks can set someone else's name" {
 
 test "a request keeps its owner" {
   expect broken_by("cy", db => db.requests.put(4, request_of("cy"))) == "a request keeps its owner"
+}
+
+test "a request belongs to its ticket's holder" {
+  rule = "a request belongs to its ticket's holder"
+  expect broken_by("ann", db => issue(edit db, "ann", "ann")) is none
+  expect broken_by("lee", db => issue(edit db, none, paper_owner)) is none
+  expect broken_by("ann", db => issue(edit db, "ann", each("bo", paper_owner))) == rule
+  expect broken_by("lee", db => issue(edit db, none, "lee")) == rule
+  expect broken_by("ann", db => { _ = db.line.join("ann", noon) }) == rule
+  expect broken_by("ann", db => db.requests.insert(6, request_of("ann"))) == rule
+}
+
+test "a ticket keeps its holder and its number" {
+  rule = "a ticket keeps its holder and its number"
+  expect broken_by("lee", db => forge_ticket(edit db.line, 1, it => it.customer_id = none)) == rule
+  expect broken_by("di", db => forge_ticket(edit db.line, 1, it => it.number = 1)) == rule
+  expect broken_by("di", db => forge_ticket(edit db.line, 1, it => it.joined_at -= 1h)) == rule
+  logged_as_anns = broken_by("di", db => {
+    log_as(edit db, Ticket { ..db.line.remove(1), customer_id: "ann" }, :left)
+  })
+
+  expect logged_as_anns == rule
 }
 
 test "only a clerk calls or ends a visit" {
@@ -152,9 +176,9 @@ test "no ticket vanishes" {
 }
 
 test "nobody holds two tickets" {
-  expect broken_by("ann", db => { _ = db.line.join("ann", noon) }) is none
+  expect broken_by("ann", db => issue(edit db, "ann", "ann")) is none
   holder = each("bo", "cy")
-  expect broken_by(holder, db => { _ = db.line.join(holder, noon) }) == "nobody holds two tickets"
+  expect broken_by(holder, db => issue(edit db, holder, holder)) == "nobody holds two tickets"
 }
 
 test "each clerk and desk has one customer" {

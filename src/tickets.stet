@@ -5,12 +5,9 @@ import server/private_rows { Private }
 import ./access
 import ./account { UserName }
 import ./line
-import ./state { Request, State }
+import ./state { paper_owner, Request, State }
 
 pub type Reason = state.Reason
-
-// No account has this id, so only clerks can read a paper ticket's request.
-const paper_owner = "clerks"
 
 const max_per_hour = 10
 
