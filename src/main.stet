@@ -16,6 +16,7 @@ import ./access
 import ./errands
 import ./line
 import ./people
+import ./privacy
 import ./routes
 import ./state { database }
 

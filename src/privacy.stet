@@ -1,0 +1,111 @@
+// Proves that replies give nothing away. Each function does the same thing twice, changing only
+// what's secret, and compares the answers, including any refusal. Nothing calls them.
+import server/backend { Now, Tx, User }
+import ./board
+import ./errands
+import ./line { Ticket }
+import ./roles { Role }
+import ./standing
+import ./state { Reason, State }
+import ./tickets
+
+type Answer<T, E> = replied(T) | refused(E)
+
+fn answer<T, E>(ask: fn() -> T fails E) -> Answer<T, E> {
+  :replied(ask() catch refusal { return :refused(refusal) })
+}
+
+// ## The public screen
+
+spec fn look_alike(a: Ticket, b: Ticket) -> Bool {
+  a.number == b.number and (a.errand is none) == (b.errand is none)
+}
+
+// Names, reasons and the return times of those in line may all differ.
+spec fn look_alike_in_public(a: State, b: State) -> Bool {
+  a.is_open == b.is_open
+    and identical(a.visits, b.visits)
+    and a.line.last_number == b.line.last_number
+    and a.line.tickets.size == b.line.tickets.size
+    and every i, ticket in a.line.tickets { look_alike(ticket, b.line.tickets[i]) }
+}
+
+pub fn numbers_tell_nothing(a: State, b: State) -> ProofOnly<Bool> fails nothing {
+  proved require look_alike_in_public(a, b)
+  claim result
+
+  (first, second) = (answer(() => board.numbers(a)), answer(() => board.numbers(b)))
+  proof_only(identical(first, second))
+}
+
+// A proof can't compare walks of two different logs. So where a reply walks the log, the return
+// time of a ticket that ended while it was out is left to privacy.tests.
+pub fn pace_tells_nothing(a: State, b: State, now: Now) -> ProofOnly<Bool> fails nothing {
+  proved require look_alike_in_public(a, b) and identical(a.log, b.log)
+  claim result
+
+  first = answer(() => board.time_per_call(a, now))
+  second = answer(() => board.time_per_call(b, now))
+  proof_only(identical(first, second))
+}
+
+// ## What a customer can ask or do
+
+// They also know their own name, their own ticket and their own requests.
+spec fn look_alike_to_customer(a: State, b: State, user: User) -> Bool {
+  user.role < Role.clerk.rank()
+    and look_alike_in_public(a, b)
+    and identical(a.log, b.log)
+    and a.names.row(user.id) == b.names.row(user.id)
+    and every i, ticket in a.line.tickets {
+      other = b.line.tickets[i]
+      if ticket.customer_id == user.id or other.customer_id == user.id { ticket == other }
+    }
+    and every id: Int {
+      (row, other) = (a.requests.row(id), b.requests.row(id))
+      if row?.owner == user.id or other?.owner == user.id { identical(row, other) }
+    }
+}
+
+pub fn own_screen_tells_nothing(a: State, b: State, user: User, now: Now) -> ProofOnly<Bool>
+    fails nothing {
+  proved require look_alike_to_customer(a, b, user)
+  claim result
+
+  first = answer(() => standing.mine(user, a, now))
+  second = answer(() => standing.mine(user, b, now))
+  proof_only(identical(first, second))
+}
+
+// Add a case for each new mutation that a customer may send.
+pub type Action =
+  | join(Reason)
+  | leave(id: Int)
+  | step_out(id: Int, back_at: Moment)
+  | come_back(id: Int)
+
+fn act(user: User, edit db: State, edit tx: Tx, action: Action) -> Int? {
+  match action {
+    :join(reason) => return tickets.join(user, edit db, edit tx, reason)
+    :leave(id) => tickets.leave(user, edit db, edit tx, id)
+    :step_out(id, back_at) => errands.step_out(user, edit db, edit tx, id, back_at)
+    :come_back(id) => return errands.come_back(user, edit db, edit tx, id)
+  }
+
+  none
+}
+
+pub fn acting_tells_nothing(
+  edit a: State,
+  edit b: State,
+  user: User,
+  edit tx: Tx,
+  action: Action,
+) -> ProofOnly<Bool> fails nothing {
+  proved require look_alike_to_customer(a, b, user)
+  claim result
+
+  first = answer(() => act(user, edit a, edit tx, action))
+  second = answer(() => act(user, edit b, edit tx, action))
+  proof_only(identical(first, second))
+}
