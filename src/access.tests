@@ -1,11 +1,10 @@
 import server/access_test { Customer }
 import server/request_search
-import server/scenarios { anonymous }
-import server/two_worlds
+import server/scenarios
 import ./account { joined, signed_in }
 import ./main { at, play }
-import ./people { clerk, invited }
-import ./tickets { in_line }
+import ./people { invited }
+import ./tickets
 import ./errands
 import ./desk
 
@@ -24,40 +23,6 @@ test "each route keeps users apart" with scenarios {
 test "no request breaks a rule or gets a 500" (seed: request_search.Seed) with scenarios {
   set_time_limit(5m)
   request_search.run(play, seed, set_up_users)
-}
-
-// This plays a scene twice, changing only a secret, and fails if any route then sends an outsider
-// something different.
-test "only clerks and the customer can tell the reason for a visit" with scenarios {
-  set_time_limit(5m)
-  (is_called, is_finished) = each((false, false), (true, false), (true, true))
-  two_worlds.run(play, worlds => {
-    (ann, kim) = (joined("ann"), clerk("kim"))
-    bo = in_line("bo")
-    bo.send(Server.errands.step_out(1, at("09:30")))
-    _ = worlds.secretly_either(
-      owner: ann,
-      outsiders: [bo, anonymous()],
-      () => ann.post_call(Server.tickets.join("Register a birth")),
-      () => ann.post_call(Server.tickets.join("Appeal against an eviction")),
-    )
-
-    if is_called { _ = kim.send(Server.desk.call_next(1)) }
-    if is_finished { kim.send(Server.desk.finish(2)) }
-  })
-}
-
-test "only clerks can tell what a customer's email address is" with scenarios {
-  set_time_limit(5m)
-  two_worlds.run(play, worlds => {
-    (admin, (bo, _)) = (signed_in("admin"), invited("bo"))
-    _ = worlds.secretly_either(
-      owner: admin,
-      outsiders: [bo, anonymous()],
-      () => admin.post_call(Server.people.invite("Ann", "ann@example.com", :customer)),
-      () => admin.post_call(Server.people.invite("Ann", "amy@example.com", :customer)),
-    )
-  })
 }
 
 // List what a lower role may use after `except`, so that a route that's added later is refused too.

@@ -14,14 +14,22 @@ import server/private_rows
 import server/saved_state
 import ./access
 import ./errands
+import ./history
 import ./line
+import ./overview
 import ./people
 import ./privacy
 import ./routes
+import ./standing
 import ./state { database }
 
 // Only access.request can look inside a saved request.
 claim never uses private_rows.read_as except [access.request]
+claim never uses private_rows.Private.read_for_index
+
+// Only these queries ask it to, so nothing can save or mail what it returns. The first two take
+// `Staff`, and privacy.stet covers the third.
+claim never uses access.request except [overview.current, history.of_day, standing.mine]
 
 // Nothing starts or ends an errand but these two mutations, whose claims say what they save.
 claim never uses line.Line.step_out except [errands.step_out]

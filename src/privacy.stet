@@ -1,12 +1,12 @@
 // Proves that replies give nothing away. Each function does the same thing twice, changing only
 // what's secret, and compares the answers, including any refusal. Nothing calls them.
-import server/backend { Now, Tx, User }
+import server/backend { Now, Staff, Tx, User }
 import ./board
 import ./errands
 import ./line { Ticket }
 import ./roles { Role }
 import ./standing
-import ./state { Reason, State }
+import ./state { Reason, State, UserName }
 import ./tickets
 
 type Answer<T, E> = replied(T) | refused(E)
@@ -108,4 +108,48 @@ pub fn acting_tells_nothing(
   first = answer(() => act(user, edit a, edit tx, action))
   second = answer(() => act(user, edit b, edit tx, action))
   proof_only(identical(first, second))
+}
+
+// ## Saving a reason
+// The proofs above hide a request. These show that what's typed goes nowhere else: not into the
+// reply, another table, or a job in the Tx.
+
+spec fn differ_only_in_newest_request(a: State, b: State) -> Bool {
+  identical(a, State { ..b, requests: a.requests })
+    and a.requests.differs_only_at(b.requests, a.line.last_id)
+}
+
+pub fn joining_copies_nothing(
+  edit a: State,
+  edit b: State,
+  user: User,
+  edit tx: Tx,
+  reasons: (Reason, Reason),
+) -> ProofOnly<Bool> fails nothing {
+  proved require identical(a, b)
+  claim result
+
+  first = answer(() => tickets.join(user, edit a, edit tx, reasons.0))
+  second = answer(() => tickets.join(user, edit b, edit tx, reasons.1))
+  proof_only(
+    identical(first, second) and differ_only_in_newest_request(a, b) and identical(tx, old tx)
+  )
+}
+
+pub fn issuing_on_paper_copies_nothing(
+  edit a: State,
+  edit b: State,
+  clerk: Staff,
+  edit tx: Tx,
+  names: (UserName, UserName),
+  reasons: (Reason, Reason),
+) -> ProofOnly<Bool> fails nothing {
+  proved require identical(a, b)
+  claim result
+
+  first = answer(() => tickets.issue_on_paper(clerk, edit a, edit tx, names.0, reasons.0))
+  second = answer(() => tickets.issue_on_paper(clerk, edit b, edit tx, names.1, reasons.1))
+  proof_only(
+    identical(first, second) and differ_only_in_newest_request(a, b) and identical(tx, old tx)
+  )
 }

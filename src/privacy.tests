@@ -3,17 +3,22 @@
 import calls { Seen }
 import server/scenarios { TestClient, anonymous }
 import server/two_worlds
+import ./account { joined, signed_in }
 import ./desk
+import ./history
 import ./hours
 import ./main { at, play, wait_until }
-import ./people { clerk }
+import ./people { clerk, invited }
 import ./tickets { in_line }
 
 with scenarios
 
-// two_worlds can't make up this call, so each outsider sends it in the scene.
-fn try_to_end_day(outsiders: [TestClient], ids_in_line: List<Int>) {
+// two_worlds can't always make up these calls, so each outsider sends them in the scene.
+fn try_clerks_calls(outsiders: [TestClient], ids_in_line: List<Int>) {
   for outsider in outsiders {
+    _ = outsider.post_call(Server.desk.call_next(1))
+    _ = outsider.post_call(Server.desk.finish(2))
+    _ = outsider.post_call(Server.desk.mark_no_show(2))
     _ = outsider.post_call(Server.hours.end_day(Seen.of(ids_in_line)))
   }
 }
@@ -40,10 +45,69 @@ test "only clerks and the customer can tell a return time" {
 
     _ = kim.send(Server.desk.call_next(1))
     wait_until("09:11")
-    try_to_end_day([bo, anonymous()], [1, 2])
+    try_clerks_calls([bo, anonymous()], [1, 2])
     if has_left {
       _ = holder.send(Server.standing.mine())  // This is their last chance to see it.
       holder.send(Server.tickets.leave(2))
     }
+  })
+}
+
+test "only clerks and the customer can tell the reason for a visit" {
+  set_time_limit(5m)
+  (is_called, is_finished) = each((false, false), (true, false), (true, true))
+  two_worlds.run(play, worlds => {
+    (ann, kim) = (joined("ann"), clerk("kim"))
+    bo = in_line("bo")
+    bo.send(Server.errands.step_out(1, at("09:30")))
+    _ = worlds.secretly_either(
+      owner: ann,
+      outsiders: [bo, anonymous()],
+      () => ann.post_call(Server.tickets.join("Register a birth")),
+      () => ann.post_call(Server.tickets.join("Appeal against an eviction")),
+    )
+
+    if is_called { _ = kim.send(Server.desk.call_next(1)) }
+    if is_finished { kim.send(Server.desk.finish(2)) }
+  })
+}
+
+test "only clerks can tell the name and the reason on a paper ticket" {
+  set_time_limit(5m)
+  (is_called, is_finished) = each((false, false), (true, false), (true, true))
+  two_worlds.run(play, worlds => {
+    (kim, bo) = (clerk("kim"), in_line("bo"))
+    bo.send(Server.errands.step_out(1, at("09:30")))
+
+    // The first is just what Bo's own request says, so a reply that compares the two would differ.
+    _ = worlds.secretly_either(
+      owner: kim,
+      outsiders: [bo, anonymous()],
+      () => kim.post_call(Server.tickets.issue_on_paper("bo", "Permit for bo")),
+      () => kim.post_call(Server.tickets.issue_on_paper("Mr Ito", "Appeal against an eviction")),
+    )
+
+    if is_called { _ = kim.send(Server.desk.call_next(1)) }
+    if is_finished {
+      kim.send(Server.desk.finish(2))
+      _ = kim.send(Server.history.of_day(at("00:00"), at("23:59")))
+    }
+
+    try_clerks_calls([bo, anonymous()], if is_called { [1] } else { [1, 2] })
+  })
+}
+
+test "only clerks can tell what a customer's email address is" {
+  set_time_limit(5m)
+  two_worlds.run(play, worlds => {
+    (admin, (bo, _)) = (signed_in("admin"), invited("bo"))
+    _ = worlds.secretly_either(
+      owner: admin,
+      outsiders: [bo, anonymous()],
+      () => admin.post_call(Server.people.invite("Ann", "ann@example.com", :customer)),
+      () => admin.post_call(Server.people.invite("Ann", "amy@example.com", :customer)),
+    )
+
+    try_clerks_calls([bo, anonymous()], [])
   })
 }
