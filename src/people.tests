@@ -1,6 +1,6 @@
 import test_tabs { open_tab }
 import server/scenarios { TestClient, anonymous, checkpoint }
-import ./account { mailed_code, signed_in }
+import ./account { joined, mailed_code, signed_in }
 import ./main { play }
 import ./overview { rows }
 import ./people
@@ -63,5 +63,40 @@ test "an admin can disable another, even the first, but not themselves" with sce
     ann.send(Server.people.set_disabled(id_of(ann, "admin"), true))
     expect first.send(Server.people.list()) fails e and e.kind is :signed_out
     expect ann.send(Server.people.set_disabled(ann_id, true)) fails e and e.kind is :forbidden
+  })
+}
+
+test "withdrawing an invitation ends its link, and frees its address without its role"
+    with scenarios, test_tabs {
+  play(() => {
+    (admin, since) = (signed_in("admin"), checkpoint())
+    admin.send(Server.people.invite("Ann Lee", "ann@example.com", :clerk))
+    (code, office) = (mailed_code("ann", since), admin.open_tab("/people"))
+    office.click("Actions for ann@example.com")
+    office.click("Withdraw the invitation")
+    expect rows(office) == ["Admin admin@example.com admin"]
+    expect anonymous().send(Server.reset.set_password(code, "a-password")) fails e
+      and e.kind is :invalid
+
+    ann = joined("ann")
+    expect ann.send(Server.account.my_name()) == "ann" and not ann.send(Server.account.is_staff())
+  })
+}
+
+test "a clerk can withdraw a customer's invitation, but not a clerk's or one that was accepted"
+    with scenarios {
+  play(() => {
+    (admin, kim, (ann, ann_id)) = (signed_in("admin"), clerk("kim"), invited("ann"))
+    admin.send(Server.people.invite("bo", "bo@example.com", :customer))
+    admin.send(Server.people.invite("lee", "lee@example.com", :clerk))
+    (bo_id, lee_id) = (id_of(kim, "bo"), id_of(kim, "lee"))
+    expect ann.send(Server.people.withdraw(bo_id)) fails e and e.kind is :forbidden
+    expect kim.send(Server.people.withdraw(lee_id)) fails e and e.kind is :forbidden
+    expect kim.send(Server.people.withdraw(ann_id)) fails e and e.code == "in_use"
+
+    kim.send(Server.people.withdraw(bo_id))
+    expect kim.send(Server.people.withdraw(bo_id)) fails e and e.kind is :not_found
+    names = kim.send(Server.people.list()).map(person => copy person.name)
+    expect names.sorted() == ["Admin", "ann", "kim", "lee"]
   })
 }
