@@ -1,12 +1,15 @@
+import calls { Seen }
 import server/access_test { Customer }
 import server/request_search
-import server/scenarios
+import server/scenarios { TestClient }
 import ./account { joined, signed_in }
 import ./main { at, play }
-import ./people { invited }
+import ./people { id_of, invited }
 import ./tickets
 import ./errands
 import ./desk
+import ./hours
+import ./overview
 
 // This fails if a customer can see or change what's another's, or use what's only for clerks. It
 // finds each export by itself.
@@ -22,7 +25,22 @@ test "each route keeps users apart" with scenarios {
 
 test "no request breaks a rule or gets a 500" (seed: request_search.Seed) with scenarios {
   set_time_limit(5m)
-  request_search.run(play, seed, set_up_users)
+  request_search.run(play, seed, set_up_for_search, except: ["POST /_calls/hours/end_day"])
+}
+
+type FewSeeds = request_search.Seed where it < 16
+
+// The search above never has the line closed with every desk free, so this one starts there. Each
+// lists after `except` the writes that it leaves to the other.
+test "no request breaks a rule or gets a 500 at closing time" (seed: FewSeeds) with scenarios {
+  set_time_limit(5m)
+  request_search.run(play, seed, set_up_closing_time, except: [
+    "POST /_calls/desk/finish",
+    "POST /_calls/desk/mark_no_show",
+    "POST /_calls/people/set_disabled",
+    "POST /_calls/people/set_role",
+    "POST /_calls/people/withdraw",
+  ])
 }
 
 // List what a lower role may use after `except`, so that a route that's added later is refused too.
@@ -53,4 +71,28 @@ fn set_up_users(name: Str) -> Customer {
     refused: [(signed_out, "/_calls/account/my_name"), (colleague, only_for_admins)],
     leavers: [(leaver, admin.new_call(Server.people.set_disabled(leaver_id, true)))],
   }
+}
+
+// A search starts from its set-up's requests, so this sends those that it can't make up.
+fn set_up_for_search(name: Str) -> Customer {
+  admin = signed_in("admin")
+  inviting = Server.people.invite("New {name}", "new-{name}@example.com", :customer)
+  admin.send(inviting)
+  admin.send(Server.people.withdraw(id_of(admin, "new-{name}")))
+  admin.send(inviting)
+  admin.send(Server.people.set_role(id_of(admin, "new-{name}"), :clerk))
+  set_up_users(name)
+}
+
+// The line is closed, with a customer still out. A search can't work out which tickets the clerk
+// has to have seen, so the clerk tries to end the day too early, and the search can repeat that.
+fn set_up_closing_time(name: Str) -> Customer {
+  (user, admin) = (joined(name), signed_in("admin"))
+  admin.send(Server.hours.set_open(true))
+  id = user.send(Server.tickets.join("Permit for {name}"))
+  user.send(Server.errands.step_out(id, at("10:30")))
+  ids = admin.send(Server.overview.current()).line.map(queued => queued.customer.ticket_id)
+  expect admin.send(Server.hours.end_day(Seen.of(ids))) fails e and e.kind is :invalid
+  admin.send(Server.hours.set_open(false))
+  Customer { people: [user], staff: [admin] }
 }
