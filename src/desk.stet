@@ -10,6 +10,18 @@ import ./state { Call, Entry, Outcome, State, Visit }
 // time, so of two clerks who call at once, the second gets whoever is next after the first's.
 // Returns the ticket's id.
 export mutation call_next(clerk: Staff, edit db: State, edit tx: Tx, desk: Desk) -> Int {
+  spec is_free = every id: Int {
+    if (old db).visits.row(id) is some(visit) {
+      visit.call.clerk_id != clerk.id and visit.call.desk != desk
+    }
+  }
+
+  // A free clerk at a free desk is never refused while someone is here, and gets them at that desk.
+  claim succeeds == (is_free and any waiting in old db.line.tickets { waiting.errand is none })
+  claim if succeeds {
+    db.visits.row(result)?.call == Call { clerk_id: clerk.id, desk, at: tx.now }
+  }
+
   if db.visit_where(visit => visit.call.clerk_id == clerk.id) is some(own) {
     fail calls.invalid("Finish with ticket {own.ticket.number} first.")
   }

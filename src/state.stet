@@ -73,7 +73,11 @@ pub State is saved_state.Stored {
   // This runs after every change, whichever mutation, job or sign-up made it. If a rule is broken,
   // nothing is saved.
   fn rules(before: State, after: State, edit tx: saved_state.Tx) {
-    tx.guard_rule("only clerks can set someone else's name", rules.sets_own_name(before, after, tx))
+    own_name = tx.keeps_rule(
+      "only clerks can set someone else's name",
+      rules.sets_own_name(before, after, tx),
+    )
+    proved require own_name
 
     owners_kept =
       tx.keeps_rule("a request keeps its owner", rules.requests_keep_owners(before, after))
@@ -83,7 +87,9 @@ pub State is saved_state.Stored {
       tx.keeps_rule("only a clerk calls or ends a visit", rules.is_by_clerk(before, after, tx))
     proved require by_clerk
 
-    tx.guard_rule("only a clerk opens or closes the line", rules.keeps_hours(before, after, tx))
+    hours_kept =
+      tx.keeps_rule("only a clerk opens or closes the line", rules.keeps_hours(before, after, tx))
+    proved require hours_kept
 
     by_holder = tx.keeps_rule(
       "only its holder changes a waiting ticket",
