@@ -196,3 +196,38 @@ pub fn has_one_visit_each(db: State) -> Bool {
 }
 
 fn are_distinct<T: Key + Copy + Owned>(values: [T]) -> Bool { Set.of(values).size == values.size }
+
+// ## The last two again, in the form that's proved
+
+pub spec fn no_two_visits_clash(db: State) -> Bool {
+  every id: Int {
+    every other_id: Int {
+      if id != other_id and db.visits.row(id) is some(a) and db.visits.row(other_id) is some(b) {
+        a.call.clerk_id != b.call.clerk_id and a.call.desk != b.call.desk
+      }
+    }
+  }
+}
+
+pub spec fn no_two_tickets_share_a_holder(db: State) -> Bool {
+  waiting = db.line.tickets
+  in_line = every i in 0..waiting.size {
+    every j in 0..i { are_held_apart(waiting[i], waiting[j]) }
+  }
+
+  at_desks = every id: Int {
+    if db.visits.row(id) is some(visit) {
+      every ticket in waiting { are_held_apart(visit.ticket, ticket) } and every other_id: Int {
+        if id != other_id and db.visits.row(other_id) is some(other) {
+          are_held_apart(visit.ticket, other.ticket)
+        }
+      }
+    }
+  }
+
+  in_line and at_desks
+}
+
+spec fn are_held_apart(a: Ticket, b: Ticket) -> Bool {
+  a.customer_id is none or a.customer_id != b.customer_id
+}

@@ -142,12 +142,25 @@ pub State is saved_state.Stored {
       rules.saves_requests_for_holders(before, after),
     )
     proved require for_holders
+
+    // No change can break the invariants below, so nobody gets a 500 from one.
+    if not tx.skips_proof {
+      proved require if rules.no_two_tickets_share_a_holder(before) {
+        rules.no_two_tickets_share_a_holder(after)
+      }
+
+      proved require if rules.no_two_visits_clash(before) { rules.no_two_visits_clash(after) }
+    }
   }
 
   fn invariants(_before: State, after: State, edit checks: saved_state.Checks) {
     checks.guard_rule("nobody holds two tickets", rules.has_one_ticket_each(after))
     checks.guard_rule("each clerk and desk has one customer", rules.has_one_visit_each(after))
   }
+}
+
+pub proof fn new_state_keeps_invariants() {
+  claim rules.no_two_tickets_share_a_holder(State {}) and rules.no_two_visits_clash(State {})
 }
 
 // ## Finding and moving tickets
