@@ -23,11 +23,13 @@ The line:
 8. A ticket never just vanishes. It's in the line, at a desk or in the log, and the log is never rewritten.
 9. Only clerks and I can read the reason for my visit.
 10. While the line is open, nobody can drop me from it unless I'm half an hour late.
+11. My lateness is measured from the return time that I gave, which can't be changed while I'm out.
+12. A ticket keeps its holder and its number.
 
 ## Other rules
-- A reason has up to 140 characters.
-- A return time has to be within two hours, and is rounded up to a whole minute. It can't be changed once you're out, but you can step out again after coming back.
-- Lateness is charged when you come back. If there are too few people behind you, the rest is forgiven.
+- A reason has up to 140 characters, and can't be edited.
+- A return time has to be within two hours, and is rounded up to a whole minute. You can step out again after coming back.
+- Lateness is charged when you come back. If there are too few people behind you, the rest is forgiven. The move shows on the public screen, so a watcher can tell roughly how late you were.
 - A no-show can't be undone, so that customer has to take a new ticket.
 - Any clerk may end any visit, so that an abandoned desk can be freed.
 - Desks are numbered from 1 to 20, and each device remembers its own.

@@ -15,25 +15,41 @@ Then open http://127.0.0.1:8081, and sign in as that admin. To be a customer too
 
 ## What's proved, and what's only tested
 
-| Rule | How we know |
-|-|-|
-| Whoever is called was the first in line who is here | Proved for every change that the server can make |
-| Unless you've been late on this ticket, everyone ahead of you joined before you | Proved for every change |
-| You never lose more than one place for each full five minutes late | Proved for every change. That you lose exactly that many, or as many as there are, is proved for the line's own code, and tested through the server |
-| No ticket is called twice, so two clerks never get the same one | Proved for every change |
-| Only a clerk calls a ticket or ends a visit. Only its holder steps out or comes back, or a clerk if it's on paper | Proved for every change |
-| While the line is open, nobody else can take you out of it, except to call you or once you're half an hour late. A clerk can always remove a paper ticket | Proved for every change |
-| A ticket is always in the line, at a desk or in the log, which is never rewritten | Proved for every change |
-| Only clerks and you can read your reason | Proved that the one function that can read a saved reason answers only a clerk or its owner. Saving it under the right owner, and not passing it on, are only tested |
-| Nobody holds two tickets, a clerk or a desk has one customer, and only clerks open or close the line | Checked on every change, and tested |
-| The public screen gets no names, reasons or return times | Only tested |
-| Everyone behind you is counted among those who may go ahead | Proved for the function that divides them into "likely" and "could". The rest of what screens show is only tested, including every estimate |
+"Every change" is any that the server can make, including by a mutation that's added later. Those rules are also checked as each change is saved.
 
-The proofs trust Stet's store and sign-in, and measure lateness from the saved return time. That this is the time you gave is only tested. Proofs rule out wrong changes, and it's the tests that show that the right ones go through, with races, lost replies and crashes too. No test listens to the chime.
+| The line | How we know |
+|-|-|
+| Whoever is called was the first in line who is here | Proved for every change |
+| Unless you've been late on this ticket, everyone ahead of you joined before you | Proved for every change |
+| Coming back late moves you back one place for each full five minutes, or to the end. Nothing else puts anyone ahead of you in the line, even if you've been late before | Proved for every change, of the order itself |
+| Your return time can't change while you're out | Proved for every change |
+| The return time that's saved is the one you gave, rounded up to a minute | Proved from the time that the server receives. That the page sends the time you picked is only tested |
+| No ticket is called twice, so two clerks never get the same one | Proved for every change |
+| Only a clerk calls a ticket, ends a visit, or opens or closes the line. Only its holder steps out or comes back, or a clerk if it's on paper | Proved for every change |
+| While the line is open, nobody else can take you out of it, except to call you or once you're half an hour late. A clerk can always remove a paper ticket | Proved for every change |
+| A ticket keeps its holder and its number, and is always in the line, at a desk or in the log, which is never rewritten | Proved for every change |
+| Nobody holds two tickets, and a clerk or a desk has one customer | Proved of a new server, and that every change keeps it so |
+| You can always step out for up to two hours if you're here, and come back while you're still in line. A free clerk at a free desk can call whenever someone is here | Proved that those three mutations don't refuse. That they don't panic, and that other fair requests go through, are only tested |
+| Everyone behind you is counted among those who may go ahead | Proved for the function that divides them into "likely" and "could". That the screens show the right things is otherwise only tested, including every estimate |
+
+| Privacy | How we know |
+|-|-|
+| Your reason is saved as yours, or as the clerks' if it's on paper, and never changes hands | Proved for every change |
+| Your reason is saved nowhere else | Proved for both ways of taking a ticket. The compiler checks that only three queries can read it back: your own screen's, the desk's and the log's |
+| Only clerks and you can read your reason | Proved for the one function that those queries read it by |
+| The public screen tells nothing of a name, a reason, or the return time of anyone in line | Proved for both of its queries |
+| A customer is told nothing of anyone else's | Proved for their own screen's query, and for the replies and refusals when they join, step out, come back or leave |
+
+The last two stop at the exports that are named in src/privacy.stet, and say nothing of panics or of how long a reply takes. These are only tested, by playing a scene with two different secrets and comparing every reply:
+- The other exports, including any that's added later.
+- That a return time isn't copied somewhere public, and stays hidden once its ticket is in the log.
+- That email addresses stay hidden.
+
+The proofs trust Stet's store and sign-in, including that no account gets the id "clerks". Races, lost replies, crashes and the management of accounts are only tested. No test listens to the chime.
 
 ## Reading the code
 
-Start with src/line.stet, which keeps the order, and then src/state.stet and src/rules.stet. src/access.stet says who may see and change a ticket. The page starts in site/src/app.stet, and share/ is for both sides.
+Start with src/line.stet, which keeps the order, and then src/state.stet and src/rules.stet. src/access.stet says who may see and change a ticket, and src/privacy.stet proves what replies hide. The page starts in site/src/app.stet, and share/ is for both sides.
 
 The page uses Stet's look, data tables, dialogs, menus, toasts and icons. It leaves out widgets/relative_time, since a countdown has to go by the server's clock and not a phone's, and widgets/shortcuts, since a stray key shouldn't call a customer.
 
