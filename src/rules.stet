@@ -1,6 +1,6 @@
 // The conditions that state.stet holds every change to. The order of the line is in line.stet.
 import server/saved_state { Tx }
-import ./line { Ticket }
+import ./line { Line, Ticket }
 import ./roles { Role }
 import ./state { paper_owner, State }
 
@@ -94,7 +94,7 @@ pub fn costs_only_lateness(before: State, after: State, tx: Tx) -> Bool {
 // This is about the order itself, whatever `places_lost` says. Whoever is ahead of you now was
 // ahead of you before, or else was in one of the places that you've just forfeited.
 pub fn lets_nobody_overtake(before: State, after: State, tx: Tx) -> Bool {
-  moves = moves_of(before, after, tx.now)
+  moves = after.line.tickets.map(ticket => move_of(before.line, ticket, tx.now))
   every behind in 0..moves.size {
     every ahead in 0..behind {
       moves[ahead].from - moves[behind].from <= moves[behind].forfeit
@@ -102,25 +102,23 @@ pub fn lets_nobody_overtake(before: State, after: State, tx: Tx) -> Bool {
   }
 }
 
-// If you've just forfeited places, nobody who was in them, or ahead of them, is behind you.
+// Whoever has just come back has moved back by all that they owe, or else is last.
 pub fn charges_in_full(before: State, after: State, tx: Tx) -> Bool {
-  moves = moves_of(before, after, tx.now)
-  every ahead in 0..moves.size {
-    moves[ahead].forfeit == 0 or every behind in ahead + 1..moves.size {
-      moves[behind].from - moves[ahead].from > moves[ahead].forfeit
-    }
+  every to in 0..after.line.tickets.size - 1 {
+    move = move_of(before.line, after.line.tickets[to], tx.now)
+    move.forfeit == 0 or to - move.from >= move.forfeit
   }
 }
 
 // Where a ticket was before a change, and how many places it owes for coming back in that change.
-data Move { from: Size, forfeit: Int }
-
-fn moves_of(before: State, after: State, now: Moment) -> List<Move> {
-  after.line.tickets.map(ticket => move_of(before.line.tickets, ticket, now))
-}
+data Move { from: Size, forfeit: Size }
 
 // A newcomer comes from behind everyone.
-fn move_of(was: [Ticket], ticket: Ticket, now: Moment) -> Move {
+fn move_of(before: Line, ticket: Ticket, now: Moment) -> Move {
+  // Without this, each rule's proof has to rediscover that an id is in the line only once.
+  claim every i, it in before.tickets { (it.id == ticket.id) == (i == result.from) }
+
+  was = before.tickets
   from = was.find_where(it => it.id == ticket.id) else return Move { from: was.size, forfeit: 0 }
   Move { from, forfeit: if ticket.errand is none { minutes_late(was[from], now) / 5 } else { 0 } }
 }
