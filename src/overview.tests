@@ -129,3 +129,21 @@ test "someone who is out can be marked a no-show once they're half an hour late"
     expect rows(tab) == ["2 bo Permit for bo 9:00 AM Here"]
   })
 }
+
+test "giving up on someone who was out doesn't end the visit that they've since begun"
+    with test_tabs {
+  play(() => {
+    (kim, lee, ann) = (clerk("kim"), clerk("lee"), in_line("ann"))
+    ann.send(Server.errands.step_out(1, at("09:10")))
+    wait_until("09:41")
+    tab = kim.open_tab("/desk")
+    tab.click("Actions for ticket 1")
+    tab.click("Mark as a no-show")
+    _ = ann.send(Server.errands.come_back(1))
+    _ = lee.send(Server.desk.call_next(2))
+    wait(5s)
+    tab.click("Mark no-show")
+    expect ann.send(Server.standing.mine())?.stage == :called(2)
+    expect tab.has_text(css("body"), "That ticket is no longer in the line.")
+  })
+}
