@@ -1,12 +1,13 @@
 // The clerk's screen.
 import test_tabs { BrowserTab, css }
-import server/scenarios { wait }
+import server/scenarios { TestClient, wait }
 import ./errands
 import ./main { at, play, wait_until }
 import ./people { clerk }
 import ./tickets { in_line }
 import ./standing
 import ./desk
+import ./hours
 
 with scenarios
 
@@ -145,5 +146,70 @@ test "giving up on someone who was out doesn't end the visit that they've since 
     tab.click("Mark no-show")
     expect ann.send(Server.standing.mine())?.stage == :called(2)
     expect tab.has_text(css("body"), "That ticket is no longer in the line.")
+  })
+}
+
+// ## Questions that are answered late
+
+type Progress = overdue | back | called | served | rejoined
+
+// Each is asked when Ann's ticket has got as far as `asked`, and is still fair until `last`.
+table Question      | asked: Progress | last: Progress | accept: Str      | outcome: standing.Outcome {
+  never_came_back   | :overdue        | :overdue       | "Mark no-show"   | :no_show
+  not_at_my_desk    | :called         | :called        | "Mark no-show"   | :no_show
+  not_at_their_desk | :called         | :called        | "Mark no-show"   | :no_show
+  give_up           | :overdue        | :back          | "Give it up"     | :left
+  end_the_day       | :overdue        | :back          | "Turn them away" | :turned_away
+}
+
+fn after_clicking(person: TestClient, buttons: [Str]) -> BrowserTab {
+  tab = person.open_tab("/")
+  for button in buttons { tab.click(button) }
+  tab
+}
+
+fn advance(to: Progress, ann: TestClient, lee: TestClient) {
+  match to {
+    :overdue => {
+      ann.send(Server.errands.step_out(1, at("09:10")))
+      wait_until("09:41")
+    }
+    :back => _ = ann.send(Server.errands.come_back(1))
+    :called => _ = lee.send(Server.desk.call_next(2))
+    :served => lee.send(Server.desk.finish(1))
+    :rejoined => {
+      lee.send(Server.hours.set_open(true))
+      _ = ann.send(Server.tickets.join("One more thing"))
+      lee.send(Server.hours.set_open(false))
+    }
+  }
+}
+
+test "an answer ends a ticket only if it's still where the question said" with test_tabs {
+  set_time_limit(120s)
+  question = Question.all[each(0..Question.all.size)]
+  asked = Int(question.asked)
+  answered = each(asked..Progress.all.size)
+  play(() => {
+    (kim, lee, ann) = (clerk("kim"), clerk("lee"), in_line("ann"))
+    for step in Progress.all[..asked + 1] { advance(step, ann, lee) }
+    tab = match question {
+      :never_came_back => after_clicking(kim, ["Actions for ticket 1", "Mark as a no-show"])
+      :not_at_my_desk => after_clicking(lee, ["No-show"])
+      :not_at_their_desk => after_clicking(kim, ["Actions for desk 2", "Mark as a no-show"])
+      :give_up => after_clicking(ann, ["Leave the line"])
+      :end_the_day => after_clicking(kim, ["Close the line", "End the day"])
+    }
+
+    for step in Progress.all[asked + 1..answered + 1] { advance(step, ann, lee) }
+    wait(5s)
+    before = ann.send(Server.standing.mine())?.stage
+    tab.click(question.accept)
+    after = ann.send(Server.standing.mine())?.stage
+    if answered <= Int(question.last) {
+      expect after == :ended(question.outcome)
+    } else {
+      expect after == before
+    }
   })
 }
