@@ -40,12 +40,25 @@ export mutation finish(_clerk: Staff, edit db: State, edit tx: Tx, id: Int) {
   end_visit(edit db, id, :served, tx.now)
 }
 
-// For someone who didn't come when they were called, or never came back from their errand.
+// For someone who didn't come when they were called.
 export mutation mark_no_show(_clerk: Staff, edit db: State, edit tx: Tx, id: Int) {
-  position = db.line.position_of(id) else return end_visit(edit db, id, :no_show, tx.now)
-  errand = db.line.tickets[position].errand
+  claim succeeds == (old db).visits.has(id)
+
+  end_visit(edit db, id, :no_show, tx.now)
+}
+
+// For someone who never came back from their errand. They're a no-show too, but only if they're
+// still out when the clerk's answer arrives.
+export mutation stop_waiting_for(_clerk: Staff, edit db: State, edit tx: Tx, id: Int) {
+  claim succeeds == any ticket in old db.line.tickets {
+    ticket.id == id and ticket.errand is some(errand) and tx.now - errand.back_at >= 30m
+  }
+
+  position =
+    db.line.position_of(id) else fail calls.invalid("That ticket is no longer in the line.")
+  back_at = db.line.tickets[position].errand?.back_at
     else fail calls.invalid("That ticket is here, and isn't at a desk yet.")
-  if not lateness.is_long_overdue(errand.back_at, tx.now) {
+  if not lateness.is_long_overdue(back_at, tx.now) {
     fail calls.invalid("Someone who is out isn't a no-show until they're half an hour late.")
   }
 

@@ -111,7 +111,7 @@ test "someone who is out can be marked a no-show once they're half an hour late"
     wait_until("09:39")
     tab = kim.open_tab("/desk")
     expect not tab.is_visible("Actions for ticket 1")
-    expect kim.send(Server.desk.mark_no_show(1)) fails e and e.message.contains("half an hour")
+    expect kim.send(Server.desk.stop_waiting_for(1)) fails e and e.message.contains("half an hour")
 
     wait(65s)
     tab.click("Actions for ticket 1")
@@ -153,13 +153,14 @@ test "giving up on someone who was out doesn't end the visit that they've since 
 
 type Progress = overdue | back | called | served | rejoined
 
-// Each is asked when Ann's ticket has got as far as `asked`, and is still fair until `last`.
-table Question      | asked: Progress | last: Progress | accept: Str      | outcome: standing.Outcome {
-  never_came_back   | :overdue        | :overdue       | "Mark no-show"   | :no_show
-  not_at_my_desk    | :called         | :called        | "Mark no-show"   | :no_show
-  not_at_their_desk | :called         | :called        | "Mark no-show"   | :no_show
-  give_up           | :overdue        | :back          | "Give it up"     | :left
-  end_the_day       | :overdue        | :back          | "Turn them away" | :turned_away
+// Each is asked when Ann's ticket has got as far as `asked`, and stands until `last`.
+table Question       | asked: Progress | last: Progress | accept: Str      | outcome: standing.Outcome {
+  never_came_back    | :overdue        | :overdue       | "Mark no-show"   | :no_show
+  not_at_my_desk     | :called         | :called        | "Mark no-show"   | :no_show
+  not_at_their_desk  | :called         | :called        | "Mark no-show"   | :no_show
+  give_up_while_out  | :overdue        | :overdue       | "Give it up"     | :left
+  give_up_while_here | :back           | :back          | "Give it up"     | :left
+  end_the_day        | :overdue        | :back          | "Turn them away" | :turned_away
 }
 
 fn after_clicking(person: TestClient, buttons: [Str]) -> BrowserTab {
@@ -197,14 +198,16 @@ test "an answer ends a ticket only if it's still where the question said" with t
       :never_came_back => after_clicking(kim, ["Actions for ticket 1", "Mark as a no-show"])
       :not_at_my_desk => after_clicking(lee, ["No-show"])
       :not_at_their_desk => after_clicking(kim, ["Actions for desk 2", "Mark as a no-show"])
-      :give_up => after_clicking(ann, ["Leave the line"])
+      :give_up_while_out | :give_up_while_here => after_clicking(ann, ["Leave the line"])
       :end_the_day => after_clicking(kim, ["Close the line", "End the day"])
     }
 
     for step in Progress.all[asked + 1..answered + 1] { advance(step, ann, lee) }
     wait(5s)
     before = ann.send(Server.standing.mine())?.stage
-    tab.click(question.accept)
+
+    // The page withdraws a question once the button that asked it has gone.
+    if tab.is_visible(question.accept) { tab.click(question.accept) }
     after = ann.send(Server.standing.mine())?.stage
     if answered <= Int(question.last) {
       expect after == :ended(question.outcome)

@@ -19,6 +19,7 @@ fn try_clerks_calls(outsiders: [TestClient], ids_in_line: List<Int>) {
     _ = outsider.post_call(Server.desk.call_next(1))
     _ = outsider.post_call(Server.desk.finish(2))
     _ = outsider.post_call(Server.desk.mark_no_show(2))
+    _ = outsider.post_call(Server.desk.stop_waiting_for(2))
     _ = outsider.post_call(Server.hours.end_day(Seen.of(ids_in_line)))
   }
 }

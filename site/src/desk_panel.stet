@@ -96,13 +96,19 @@ pub view OtherDesks(visits: List<Serving>) {
   </div>
 }
 
-pub fn mark_no_show(customer: Customer) {
-  is_sure = await dialog.confirm(
+fn mark_no_show(customer: Customer) {
+  if await confirm_no_show(customer) { await Server.desk.mark_no_show(customer.ticket_id) }
+}
+
+pub fn stop_waiting_for(customer: Customer) {
+  if await confirm_no_show(customer) { await Server.desk.stop_waiting_for(customer.ticket_id) }
+}
+
+fn confirm_no_show(customer: Customer) -> Bool {
+  await dialog.confirm(
     "Mark ticket {customer.number} as a no-show?",
     detail: "{customer.name} would have to take a new ticket.",
     accept: "Mark no-show",
     is_destructive: true,
   )
-
-  if is_sure { await Server.desk.mark_no_show(customer.ticket_id) }
 }

@@ -5,7 +5,7 @@ import extra/data_table
 import widgets/menus
 import ../../share/lateness
 import ../../src/overview { Customer, Overview, Queued }
-import ./desk_panel { mark_no_show }
+import ./desk_panel { stop_waiting_for }
 import ./layout { Described }
 import ./paper { PaperErrandDialog, PaperTicketButton }
 import ./stubs { Stub }
@@ -79,7 +79,9 @@ view Actions(queued: Queued, minute: Moment, on.step_out) {
       <menus.MenuItem on.click={await paper.leave(@customer)}>"They've left"</menus.MenuItem>
     }
     if @is_long_overdue {
-      <menus.MenuItem on.click={await mark_no_show(@customer)}>"Mark as a no-show"</menus.MenuItem>
+      <menus.MenuItem on.click={await stop_waiting_for(@customer)}>
+        "Mark as a no-show"
+      </menus.MenuItem>
     }
   </menus.Menu>
 }
