@@ -139,6 +139,22 @@ test "a customer sees who may go ahead, then who did, and returns to their place
   })
 }
 
+test "a late returner who passes you while you're out is among those who went ahead"
+    with test_tabs {
+  play(() => {
+    (kim, ann, bo, _) = (clerk("kim"), in_line("ann"), in_line("bo"), in_line("cy"))
+    ann.send(Server.errands.step_out(1, at("09:10")))
+    wait_until("09:16")
+    _ = ann.send(Server.errands.come_back(1))
+    bo.send(Server.errands.step_out(2, at("09:50")))
+    tab = bo.open_tab("/")
+    expect stubs(tab, "Likely to go ahead") == ["1", "3"]
+    expect [serve_next(kim), serve_next(kim)] == [1, 3]
+    wait(2s)
+    expect stubs(tab, "Went ahead") == ["1", "3"]
+  })
+}
+
 test "someone who is late is told what it will cost, and then what it did" with test_tabs {
   play(() => {
     (ann, _, _) = (in_line("ann"), in_line("bo"), in_line("cy"))
