@@ -110,6 +110,34 @@ test "someone who steps out just as they're called is either out or called, and 
   })
 }
 
+fn waiting_of(customer: TestClient) -> standing.Waiting {
+  some(:waiting(waiting)) = customer.send(Server.standing.mine())?.stage else panic("not in line")
+  waiting
+}
+
+test "whoever is called from behind you is listed as going ahead, whoever was late before" {
+  (late_id, places, own_id, is_finished) =
+    (each(1..=3), each(1..=2), each(1..=3), each(false, true))
+  play(() => {
+    (kim, customers) = (clerk("kim"), ["ann", "bo", "cy"].map(name => in_line(name)))
+    (late, own) = (customers[late_id - 1], customers[own_id - 1])
+    late.send(Server.errands.step_out(late_id, at("09:01")))
+    wait(1m + 5m * places)
+    _ = late.send(Server.errands.come_back(late_id))
+
+    own.send(Server.errands.step_out(own_id, at("10:00")))
+    before = waiting_of(own)
+    expect before.away?.went_ahead == []
+    _ = serve_next(kim)
+    last = kim.send(Server.desk.call_next(1))
+    if is_finished { kim.send(Server.desk.finish(last)) }
+
+    went_ahead = waiting_of(own).away?.went_ahead else panic("not out")
+    for place in before.behind { expect went_ahead.has(place.number) }
+    for number in 1..own_id { expect number == late_id or not went_ahead.has(number) }
+  })
+}
+
 // ## Through the page
 
 test "a customer sees who may go ahead, then who did, and returns to their place" with test_tabs {
