@@ -30,6 +30,7 @@ The line:
 - A reason has up to 140 characters, and can't be edited.
 - A return time has to be within two hours, and is rounded up to a whole minute. You can step out again after coming back.
 - Lateness is charged when you come back. If there are too few people behind you, the rest is forgiven. The move shows on the public screen, so a watcher can tell roughly how late you were.
+- "Went ahead while you were out" lists those called since you left who joined after you, or who had lost places. So it may list a late returner who was still ahead of you.
 - A no-show can't be undone, so that customer has to take a new ticket.
 - Any clerk may end any visit, so that an abandoned desk can be freed.
 - Desks are numbered from 1 to 20, and each device remembers its own.

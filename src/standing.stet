@@ -10,7 +10,7 @@ import ./state { State }
 
 pub type Outcome = state.Outcome
 
-// `went_ahead` has the numbers of the later arrivals who have been called since they left.
+// `went_ahead` has the numbers of those who have passed them since they left.
 pub data Away { back_at: Moment, went_ahead: List<Int> }
 
 // `minute` is the server's time. Screens count down by it, since a phone's clock may be wrong.
@@ -63,7 +63,7 @@ fn waiting_at(db: State, position: Size, now: Moment) -> Waiting {
     behind: places_of(tickets[position + 1..]),
     away: own.errand.map(errand => Away {
       back_at: errand.back_at,
-      went_ahead: later_arrivals_called(db, own.id, errand.left_at),
+      went_ahead: went_ahead_of(db, own.id, errand.left_at),
     }),
     places_lost: own.places_lost,
     time_per_call: pace.time_per_call(db, now),
@@ -71,9 +71,15 @@ fn waiting_at(db: State, position: Size, now: Moment) -> Waiting {
   }
 }
 
-fn later_arrivals_called(db: State, id: Int, since: Moment) -> List<Int> {
-  ended =
-    db.log.all().after(id).values().filter(entry => entry.call is some(call) and call.at >= since)
-  at_desks = db.visits.all().after(id).values().filter(visit => visit.call.at >= since)
-  (ended.map(entry => entry.ticket.number) + at_desks.map(visit => visit.ticket.number)).sorted()
+// Someone who joined earlier may have been behind you too, if they had lost places.
+fn went_ahead_of(db: State, id: Int, since: Moment) -> List<Int> {
+  passed = called_since(db, since).filter(ticket => ticket.id > id or ticket.places_lost > 0)
+  passed.map(ticket => ticket.number).sorted()
+}
+
+fn called_since(db: State, since: Moment) -> List<Ticket> {
+  recent = db.log.all_by(it => it.ended_at).from(since).values()
+  ended = recent.filter(entry => entry.call is some(call) and call.at >= since)
+  at_desks = db.visits.all().values().filter(visit => visit.call.at >= since)
+  ended.map(entry => copy entry.ticket) + at_desks.map(visit => copy visit.ticket)
 }
