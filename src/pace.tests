@@ -21,3 +21,9 @@ test "the pace comes from the last hour's finished visits, and the clerks who ar
   log_visit(edit db, "lee", :no_show, 1m, 1m)
   expect time_per_call(db, noon) == 4m
 }
+
+test "a visit that was left open overnight doesn't set the next morning's pace" {
+  var db = State {}
+  log_visit(edit db, "kim", :served, 16h, 1m)
+  expect time_per_call(db, noon) == 5m
+}
