@@ -1,5 +1,6 @@
 import tasks
 import test_tabs { css }
+import time
 import server/scenarios { TestClient, kill, start, wait }
 import ./board { stubs }
 import ./desk { serve_next }
@@ -222,5 +223,26 @@ test "a typed time is on the customer's own clock, and may be after midnight" wi
     tab.type("Return time", "00:10")
     tab.click("Step out until 12:10 AM")
     expect news(tab) == ["Be back by 12:10 AM", "1 h 10 min left. We're holding your place."]
+  })
+}
+
+fn utc(text: Str) -> Moment { time.parse("{text}:00Z") else panic("that isn't a time") }
+
+// Returns the return time that's saved when someone in that zone types this and steps out.
+fn saved_after_typing(zone: Str, now: Moment, typed: Str) -> Moment? {
+  wait(now - Clock.now())
+  (ann, tab) = (in_line("ann"), test_tabs.open_blank_tab())
+  tab.set_time_zone(zone)
+  tab.visit("/")
+  account.sign_in_by_form(tab, "ann", "a-password")
+  tab.type("Return time", typed)
+  tab.press_in("Return time", "enter")
+  waiting_of(ann).away?.back_at
+}
+
+test "a typed time may be just after the clocks go back" with test_tabs {
+  play(() => {
+    now = utc("2027-04-03T15:50")  // It's 2:50 in Sydney, and in ten minutes it will be 2:00.
+    expect saved_after_typing("Australia/Sydney", now, "02:15") == now + 25m
   })
 }
