@@ -1,6 +1,7 @@
 import tasks
 import test_tabs { css }
 import time
+import tzdata
 import server/scenarios { TestClient, kill, start, wait }
 import ./board { stubs }
 import ./desk { serve_next }
@@ -244,5 +245,24 @@ test "a typed time may be just after the clocks go back" with test_tabs {
   play(() => {
     now = utc("2027-04-03T15:50")  // It's 2:50 in Sydney, and in ten minutes it will be 2:00.
     expect saved_after_typing("Australia/Sydney", now, "02:15") == now + 25m
+  })
+}
+
+test "a typed time means the next moment at which the clock shows it" with test_tabs {
+  set_time_limit(120s)
+  (zone, change) = each(
+    ("America/New_York", "2027-03-14T07:00"),     // forward an hour
+    ("Australia/Sydney", "2027-04-03T16:00"),     // back an hour
+    ("Australia/Lord_Howe", "2027-04-03T15:00"),  // back half an hour
+    ("America/Santiago", "2027-04-04T03:00"),     // back from midnight
+  )
+
+  now = utc(change) + each(-10m, 5m)
+  clock = tzdata.load(zone) else panic("no such zone")
+  shown = List.filled_by(120, i => clock.format("%H:%M", now + 1m * (i + 1)))
+  typed = shown[each(4, 19, 89)]
+  minutes = 1 + (shown.find(typed) else panic("it came from this list"))
+  play(() => {
+    expect saved_after_typing(zone, now, typed) == now + 1m * minutes
   })
 }
