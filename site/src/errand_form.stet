@@ -62,6 +62,11 @@ fn time_of_day(moment: Moment) -> TimeOfDay {
 // stays today's, and the server says so.
 fn next_moment_at(typed: TimeOfDay, now: Moment) -> Moment? {
   today = try locale.local_date(now)
-  moment = try locale.moment_at(today, typed)
-  if now - moment > 12h { locale.moment_at(try today.plus_days(1), typed) } else { moment }
+  first = try locale.moment_at(today, typed)
+  if now - first > 12h { return locale.moment_at(try today.plus_days(1), typed) }
+
+  // When the clocks go back, they show some times a second time.
+  put_back = (try locale.utc_offset(first)) - (try locale.utc_offset(first + 12h))
+  second = first + put_back
+  if first <= now and time_of_day(second) == typed { second } else { first }
 }
