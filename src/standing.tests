@@ -105,3 +105,19 @@ test "a customer who asks is alerted once before they're due, and once when call
       == ["Time to head back. You're due at 9:07 AM.", "Ticket 1: go to desk 3"]
   })
 }
+
+test "a customer who has no signal on their errand is still told to head back" with test_tabs {
+  play(() => {
+    tab = in_line("ann").open_tab("/")
+    tab.set_allowed(:notifications, true)
+    tab.click("Alert me")
+    tab.click("10 min")
+    tab.click("Step out until 9:10 AM")
+    tab.set_network(:offline)
+    if each(false, true) { tab.hide() }
+    wait(4m + 30s)
+    expect tab.browser_messages() == []
+    wait(2m)
+    expect tab.browser_messages() == ["Time to head back. You're due at 9:10 AM."]
+  })
+}
