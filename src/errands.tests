@@ -211,6 +211,25 @@ test "someone who is late is told what it will cost, and then what it did" with 
   })
 }
 
+test "a phone that's cut off shows what a connected one does, while only time passes"
+    with test_tabs {
+  set_time_limit(120s)
+  play(() => {
+    (ann, _, _) = (in_line("ann"), in_line("bo"), in_line("cy"))
+    ann.send(Server.errands.step_out(1, at("09:07")))
+    (cut_off, connected) = (ann.open_tab("/"), ann.open_tab("/", browser: "laptop"))
+    (lost_at, found_at) = each((0, 99), (3, 9), (8, 99))
+    for minute in 0..=13 {
+      wait(at("09:00") + 1m * minute + 30s - Clock.now())
+      expect cut_off.texts(css("main")) == connected.texts(css("main"))
+      if minute == lost_at { cut_off.set_network(:offline) }
+      if minute == found_at { cut_off.set_network(:ok) }
+    }
+
+    expect news(cut_off) == ["You're 6 min late", "If you come back now, you'll move back 1 place."]
+  })
+}
+
 test "a typed time is on the customer's own clock, and may be after midnight" with test_tabs {
   play(() => {
     tab = test_tabs.open_blank_tab()
