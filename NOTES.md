@@ -39,5 +39,5 @@ The line:
 - Ending the day turns away whoever is left, even if they're out and not yet due, and starts the numbers again from 1. The line has to be closed and the desks free. Nothing ends or restarts by itself at midnight.
 - Estimates use the average visit of the last hour, or five minutes if there was none, shared among the clerks who are serving or have served in the last ten minutes. They ignore a visit of over two hours, as one that was left open by mistake.
 - For four hours after their ticket ends, a customer is told how it ended.
-- Alerts have to be switched on after each reload, and need the page to stay open.
+- Alerts have to be switched on after each reload, and need the page to stay open. Without a connection, the countdown and the reminder to head back go on, up to a minute or so behind.
 - The log keeps names and reasons for good. Its days are in the clerk's time zone, and its averages cover those who were served, with errands counted as waiting.

@@ -7,6 +7,7 @@ import ./away { WaitingAway }
 import ./joining { Joining }
 import ./layout { Shell }
 import ./ticket_card { TicketCard }
+import ./ticket_clock { ticket_clock }
 import ./waiting { WaitingHere }
 
 // A clerk who signs in is taken to their desk.
@@ -30,20 +31,22 @@ view TicketScreen() at "/ticket" in Shell {
 }
 
 view MyTicket(mine: OwnTicket?) {
-  if mine is some(ticket) { <Alerts ticket={ticket}/> }
+  live clock = ticket_clock(mine)
+
+  if @clock.ticket is some(ticket) { <Alerts ticket={ticket}/> }
   <main class="flow customer">
-    if mine is some(ticket) and ticket.stage is :waiting(waiting) {
+    if @clock.ticket is some(ticket) and ticket.stage is :waiting(waiting) {
       if waiting.away is some(away) {
         <WaitingAway ticket={ticket} waiting={waiting} away={away}/>
       } else {
         <WaitingHere ticket={ticket} waiting={waiting}/>
       }
-    } else if mine is some(ticket) and ticket.stage is :called(desk) {
+    } else if @clock.ticket is some(ticket) and ticket.stage is :called(desk) {
       <TicketCard ticket={ticket} look={:called} headline="Go to desk {desk}">
         "It's your turn."
       </TicketCard>
     } else {
-      <Joining last={mine}/>
+      <Joining last={@clock.ticket}/>
     }
   </main>
 }
