@@ -86,6 +86,29 @@ test "a clerk hands out a paper ticket, and steps out, comes back and leaves for
   })
 }
 
+test "the second clerk to press They're back isn't told that a late ticket kept its place"
+    with test_tabs {
+  play(() => {
+    (kim, lee) = (clerk("kim"), clerk("lee"))
+    kim.send(
+      Server.errands.step_out(
+        kim.send(Server.tickets.issue_on_paper("Mr Ito", "Bus pass")),
+        at("09:01"),
+      )
+    )
+    _ = in_line("bo")
+    wait_until("09:07")
+    tab = kim.open_tab("/desk")
+    tab.click("Actions for ticket 1")
+    tab.set_network(:late_request(1s))
+    tab.click("They're back")
+    expect lee.send(Server.errands.come_back(1)) == 1
+    scenarios.wait(2s)
+    expect not tab.has_text(test_tabs.css("body"), "kept its place")
+    expect tab.is_visible("Ticket 1 was already back.")
+  })
+}
+
 test "a customer can't issue a paper ticket, or act for one" {
   play(() => {
     (kim, ann) = (clerk("kim"), joined("ann"))
