@@ -47,8 +47,8 @@ export mutation step_out(user: User, edit db: State, edit tx: Tx, id: Int, back_
   db.line.step_out(position, Errand { left_at: tx.now, back_at: back_at.round_up(1m) })
 }
 
-// Returns how many places were lost. For someone who is already here, it does nothing.
-export mutation come_back(user: User, edit db: State, edit tx: Tx, id: Int) -> Int {
+// Returns how many places were lost, or none for someone who was already here.
+export mutation come_back(user: User, edit db: State, edit tx: Tx, id: Int) -> Int? {
   spec was = old db.line.tickets
 
   // Its holder is never refused, and can then be called. They're told how far they really moved.
@@ -56,7 +56,8 @@ export mutation come_back(user: User, edit db: State, edit tx: Tx, id: Int) -> I
   claim if succeeds {
     every i in 0..was.size {
       if was[i].id == id {
-        db.line.tickets.get(i + result) is some(ticket)
+        (result is none) == (was[i].errand is none)
+          and db.line.tickets.get(i + (result else 0)) is some(ticket)
           and ticket.id == id
           and ticket.errand is none
       }

@@ -55,7 +55,11 @@ pub view PaperErrandDialog(customer: Customer, minute: Moment, on.close) {
 }
 
 pub fn come_back(customer: Customer) {
-  places_lost = await Server.errands.come_back(customer.ticket_id)
+  places_lost = await Server.errands.come_back(customer.ticket_id) else {
+    toasts.show("Ticket {customer.number} was already back.")
+    return
+  }
+
   if places_lost == 0 {
     toasts.show("Ticket {customer.number} has kept its place.", kind: :success)
   } else {
