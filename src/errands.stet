@@ -64,5 +64,7 @@ export mutation come_back(user: User, edit db: State, edit tx: Tx, id: Int) -> I
     }
   }
 
-  db.line.come_back(access.held_position(db, user, id), tx.now)
+  position = access.held_position(db, user, id)
+  if db.line.tickets[position].is_here() { return none }
+  db.line.come_back(position, tx.now)
 }

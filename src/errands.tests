@@ -33,7 +33,7 @@ test "twelve minutes late costs two places, however often you press the button" 
     ann.send(Server.errands.step_out(1, at("09:20")))
     wait_until("09:32")
     expect ann.send(Server.errands.come_back(1)) == 2
-    expect ann.send(Server.errands.come_back(1)) == 0
+    expect ann.send(Server.errands.come_back(1)) is none
     expect List.filled_by(4, _ => serve_next(kim)) == [2, 3, 1, 4]
   })
 }
