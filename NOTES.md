@@ -22,7 +22,7 @@ The line:
 7. Nobody holds two tickets at once, and no two people who are waiting have the same number.
 8. A ticket never just vanishes. It's in the line, at a desk or in the log, and the log is never rewritten.
 9. Only clerks and I can read the reason for my visit.
-10. While the line is open, nobody can drop me from it unless I'm half an hour late.
+10. Until the day is ended, nobody can take me out of the line, except to call me or once I'm half an hour late.
 11. My lateness is measured from the return time that I gave, which can't be changed while I'm out.
 12. A ticket keeps its holder and its number.
 

@@ -26,7 +26,7 @@ Then open http://127.0.0.1:8081, and sign in as that admin. To be a customer too
 | The return time that's saved is the one you gave, rounded up to a minute | Proved from the time that the server receives. That the page sends the time you picked is only tested |
 | No ticket is called twice, so two clerks never get the same one | Proved for every change |
 | Only a clerk calls a ticket, ends a visit, or opens or closes the line. Only its holder steps out or comes back, or a clerk if it's on paper | Proved for every change |
-| While the line is open, nobody else can take you out of it, except to call you or once you're half an hour late. A clerk can always remove a paper ticket | Proved for every change |
+| Nobody else can take you out of the line, except to call you, once you're half an hour late, or by closing it and ending the day for everyone. A clerk can always remove a paper ticket | Proved for every change |
 | A ticket keeps its holder and its number, and is always in the line, at a desk or in the log, which is never rewritten | Proved for every change |
 | Nobody holds two tickets, and a clerk or a desk has one customer | Proved of a new server, and that every change keeps it so |
 | You can always step out for up to two hours if you're here, and come back while you're still in line. A free clerk at a free desk can call whenever someone is here | Proved that those three mutations don't refuse. That they don't panic, and that other fair requests go through, are only tested |

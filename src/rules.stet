@@ -69,10 +69,11 @@ fn holds(tx: Tx, ticket: Ticket) -> Bool {
   if ticket.customer_id is some(customer_id) { customer_id == tx.user_id } else { is_clerk(tx) }
 }
 
-// While the line is open, someone else can take your ticket out of it only by calling you, or once
-// you're half an hour late.
+// Until the day is ended, someone else can take your ticket out of the line only by calling you, or
+// once you're half an hour late.
 pub fn drops_nobody(before: State, after: State, tx: Tx) -> Bool {
-  if not before.is_open { return true }
+  ends_day = not before.is_open and after.line.tickets.is_empty() and after.line.last_number == 0
+  if ends_day { return true }
   before.line.tickets.all(ticket => {
     after.line.has(ticket.id)
       or after.visits.has(ticket.id)

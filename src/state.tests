@@ -102,6 +102,14 @@ test "nobody is dropped from the line" {
     == "nobody is dropped from the line"
 }
 
+test "closing the line lets nobody be dropped, except by ending the day" {
+  closed = State { ..sample(), is_open: false }
+  rule = "nobody is dropped from the line"
+  expect broken_from(closed, noon, "lee", db => db.end_in_line(each(0, 1), :no_show, noon)) == rule
+  expect broken_from(closed, noon, "lee", db => db.turn_everyone_away(noon)) is none
+  expect broken_by("lee", db => db.turn_everyone_away(noon)) == rule
+}
+
 test "only lateness costs a place" {
   expect broken_by("cy", db => { _ = db.line.come_back(0, noon) }) is none
   expect broken_by("cy", db => { _ = db.line.come_back(0, noon + 1m) })
