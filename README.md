@@ -28,6 +28,7 @@ Then open http://127.0.0.1:8081, and sign in as that admin. To be a customer too
 | Only a clerk calls a ticket, ends a visit, or opens or closes the line. Only its holder steps out or comes back, or a clerk if it's on paper | Proved for every change |
 | Nobody else can take you out of the line, except to call you, once you're half an hour late, or by closing it and ending the day for everyone. A clerk can always remove a paper ticket | Proved for every change |
 | A ticket keeps its holder and its number, and is always in the line, at a desk or in the log, which is never rewritten | Proved for every change |
+| A ticket is logged only as it ends, and as served only if it was at a desk | Proved for every change |
 | Nobody holds two tickets, and a clerk or a desk has one customer | Proved of a new server, and that every change keeps it so |
 | You can always step out for up to two hours if you're here, and come back while you're still in line. A free clerk at a free desk can call whenever someone is here | Proved that those three mutations don't refuse. That they don't panic, and that other fair requests go through, are only tested |
 | Everyone behind you is counted among those who may go ahead | Proved for the function that divides them into "likely" and "could". That the screens show the right things is otherwise only tested, including every estimate |

@@ -184,6 +184,15 @@ fn is_somewhere(db: State, id: Int) -> Bool {
   db.line.has(id) or db.visits.has(id) or db.log.has(id)
 }
 
+// The log is never rewritten, so a ticket that was logged too soon could never end, and would block
+// its desk for good.
+pub fn logs_only_endings(before: State, after: State) -> Bool {
+  after.log.all_changes(before.log, (id, _, entry) => {
+    if before.visits.has(id) != after.visits.has(id) { return before.visits.has(id) }
+    not after.line.has(id) and entry?.outcome != :served
+  })
+}
+
 pub fn has_one_ticket_each(db: State) -> Bool {
   open_tickets = db.line.tickets + db.visits.all().map(row => row.value().ticket)
   are_distinct(open_tickets.filter_map(ticket => copy ticket.customer_id))

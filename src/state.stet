@@ -143,6 +143,10 @@ pub State is saved_state.Stored {
     )
     proved require for_holders
 
+    as_it_ends =
+      tx.keeps_rule("a ticket is logged only as it ends", rules.logs_only_endings(before, after))
+    proved require as_it_ends
+
     // No change can break the invariants below, so nobody gets a 500 from one.
     if not tx.skips_proof {
       proved require if rules.no_two_tickets_share_a_holder(before) {
@@ -192,7 +196,7 @@ pub fn State.turn_everyone_away(edit self, now: Moment) {
 
     invariant every id: Int {
       if @log.row(id) is some(entry) and not (old @log).has(id) {
-        entry.ticket.id == id and left_over.has(entry.ticket)
+        entry.ticket.id == id and left_over.has(entry.ticket) and entry.outcome is :turned_away
       }
     }
 

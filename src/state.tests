@@ -183,6 +183,16 @@ test "no ticket vanishes" {
   expect broken_by("lee", db => db.log.remove(1)) == "no ticket vanishes"
 }
 
+test "a ticket is logged only as it ends" {
+  rule = "a ticket is logged only as it ends"
+  expect broken_by("di", db => db.end_in_line(1, :left, noon)) is none
+  expect broken_by("di", db => db.end_in_line(1, :served, noon)) == rule
+  expect broken_by("ann", db => log_as(edit db, db.line.tickets[1], :left)) == rule
+
+  at_desk = sample().visits.get(2)?.ticket else panic("Kim has Bo's ticket")
+  expect broken_by("ann", db => log_as(edit db, at_desk, :served)) == rule
+}
+
 test "nobody holds two tickets" {
   expect broken_by("ann", db => issue(edit db, "ann", "ann")) is none
   holder = each("bo", "cy")
