@@ -27,9 +27,13 @@ import ./state { database }
 claim never uses private_rows.read_as except [access.request]
 claim never uses private_rows.Private.read_for_index
 
-// Only these queries ask it to, so nothing can save or mail what it returns. The first two take
-// `Staff`, and privacy.stet covers the third.
+// Only these queries ask it to. The first two take `Staff`, and privacy.stet covers the third.
 claim never uses access.request except [overview.current, history.of_day, standing.mine]
+
+// And no other file's route or job calls them, to save, mail or pass on what they return.
+claim never uses overview.current except [overview.add_routes]
+claim never uses history.of_day except [history.add_routes]
+claim never uses standing.mine except [standing.add_routes]
 
 // Nothing starts or ends an errand but these two mutations, whose claims say what they save.
 claim never uses line.Line.step_out except [errands.step_out]
