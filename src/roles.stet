@@ -11,6 +11,9 @@ pub table Role.rank(self) -> Int {
   :admin    => 5
 }
 
+// The claims about clerks all go by their rank, and anyone who signs up gets rank 0.
+claim Role.customer.rank() == 0 and 0 < Role.clerk.rank() < Role.admin.rank()
+
 pub fn with_rank(rank: Int) -> Role {
   Role.all.filter(role => role.rank() <= rank).max_by(role => role.rank()) else :customer
 }
