@@ -2,8 +2,12 @@
 
 ## Open questions
 - **Does a punctual second errand undo an earlier late one?** The brief says both that late returners move back, and that someone who returns on time is called before everyone who joined later. If both held to the letter, a one-minute errand would wipe out any penalty. So places that were lost stay lost, and returning on time keeps the place that you left.
-- **Is someone who is out a "place"?** We count them, since they still hold one. So a late returner may move behind someone who isn't in the room.
-- **Should "I'm back" need proof of being there?** It's taken on trust. Someone who presses it from elsewhere risks being called, and marked as a no-show.
+- **Is someone who is out a "place"?** We count them, since they still hold one. So a late returner may move behind someone who isn't in the room, and still be called next. The alternative is to count only those who are here.
+- **Should "I'm back" need proof of being there?** It's taken on trust. Someone who presses it from elsewhere risks being called, and marked as a no-show. But by stepping straight out again, they can put off their return as often as they like. A limit on errands, or a code on the public screen, would stop that.
+- **Should a no-show have to wait?** A clerk can call someone and mark them a no-show in the same second, which in effect skips them. Only the log shows it. The alternative is a minute or two's grace.
+- **Should one person be able to fill the line?** Anyone can sign up from anywhere, so someone with 500 email addresses can take every place, and then paper tickets are refused too. The alternatives are a code on the public screen, or places that are kept for paper tickets.
+- **May a clerk disable a customer who holds a ticket?** They can. The ticket stays, but a holder who is out can't press "I'm back". The alternative is to leave that to admins.
+- **May the day end while someone is out and not yet due?** It may, and they're turned away although they'd have been on time. The alternative is to refuse until they're overdue.
 
 ## Rules that must always hold
 Who may see and do what:
@@ -36,7 +40,7 @@ The line:
 - Desks are numbered from 1 to 20, and each device remembers its own.
 - The line holds 500 people, and an account can take ten tickets in an hour.
 - A new server's line is open. Closing it stops new tickets, including paper ones, and those in line are still served.
-- Ending the day turns away whoever is left, even if they're out and not yet due, and starts the numbers again from 1. The line has to be closed and the desks free. Nothing ends or restarts by itself at midnight.
+- Ending the day turns away whoever is left, and starts the numbers again from 1. The line has to be closed and the desks free. Nothing ends or restarts by itself at midnight.
 - Estimates use the average visit of the last hour, or five minutes if there was none, shared among the clerks who are serving or have served in the last ten minutes. They ignore a visit of over two hours, as one that was left open by mistake.
 - For four hours after their ticket ends, a customer is told how it ended.
 - Alerts have to be switched on after each reload, and need the page to stay open. Without a connection, the countdown and the reminder to head back go on, up to a minute or so behind.

@@ -27,6 +27,7 @@ Then open http://127.0.0.1:8081, and sign in as that admin. To be a customer too
 | No ticket is called twice, so two clerks never get the same one | Proved for every change |
 | Only a clerk calls a ticket, ends a visit, or opens or closes the line. Only its holder steps out or comes back, or a clerk if it's on paper | Proved for every change |
 | Nobody else can take you out of the line, except to call you, once you're half an hour late, or by closing it and ending the day for everyone. A clerk can always remove a paper ticket | Proved for every change |
+| If a clerk gives up on you while you're out, that's refused once you're back or have been called | Proved for that mutation. That the page sends the right one is only tested |
 | A ticket keeps its holder and its number, and is always in the line, at a desk or in the log, which is never rewritten | Proved for every change |
 | A ticket is logged only as it ends, and as served only if it was at a desk | Proved for every change |
 | Nobody holds two tickets, and a clerk or a desk has one customer | Proved of a new server, and that every change keeps it so |
