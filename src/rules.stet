@@ -189,7 +189,7 @@ fn is_somewhere(db: State, id: Int) -> Bool {
 pub fn logs_only_endings(before: State, after: State) -> Bool {
   after.log.all_changes(before.log, (id, _, entry) => {
     if before.visits.has(id) != after.visits.has(id) { return before.visits.has(id) }
-    not after.line.has(id) and entry?.outcome != :served
+    before.line.has(id) and not after.line.has(id) and entry?.outcome != :served
   })
 }
 

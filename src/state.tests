@@ -190,7 +190,7 @@ test "a ticket is logged only as it ends" {
   expect broken_by("ann", db => log_as(edit db, db.line.tickets[1], :left)) == rule
 
   at_desk = sample().visits.get(2)?.ticket else panic("Kim has Bo's ticket")
-  expect broken_by("ann", db => log_as(edit db, at_desk, :served)) == rule
+  expect broken_by("ann", db => log_as(edit db, at_desk, each(:served, :no_show))) == rule
 }
 
 test "nobody holds two tickets" {
