@@ -117,6 +117,55 @@ fn waiting_of(customer: TestClient) -> standing.Waiting {
   waiting
 }
 
+fn went_ahead(customer: TestClient) -> List<Int> {
+  waiting_of(customer).away?.went_ahead else panic("not out")
+}
+
+test "a late returner who is still ahead of you isn't listed as going ahead, even after a restart" {
+  play(() => {
+    (kim, ann, _, cy, _) =
+      (clerk("kim"), in_line("ann"), in_line("bo"), in_line("cy"), in_line("di"))
+    ann.send(Server.errands.step_out(1, at("09:05")))
+    wait_until("09:10")
+    expect ann.send(Server.errands.come_back(1)) == 1
+    cy.send(Server.errands.step_out(3, at("09:40")))
+    expect List.filled_by(3, _ => serve_next(kim)) == [2, 1, 4]
+    expect went_ahead(cy) == [4]
+    kill()
+    start([])
+    expect went_ahead(cy) == [4]
+  })
+}
+
+test "someone that you lost a place to isn't listed as going ahead on your next errand" {
+  play(() => {
+    (kim, ann, _, _) = (clerk("kim"), in_line("ann"), in_line("bo"), in_line("cy"))
+    ann.send(Server.errands.step_out(1, at("09:05")))
+    wait_until("09:10")
+    expect ann.send(Server.errands.come_back(1)) == 1
+    ann.send(Server.errands.step_out(1, at("09:40")))
+    expect [serve_next(kim), kim.send(Server.desk.call_next(1))] == [2, 3]
+    expect went_ahead(ann) == [3]
+  })
+}
+
+test "someone who falls behind you while you're out is listed, but only for that errand" {
+  play(() => {
+    (kim, ann, bo, _) = (clerk("kim"), in_line("ann"), in_line("bo"), in_line("cy"))
+    ann.send(Server.errands.step_out(1, at("09:05")))
+    bo.send(Server.errands.step_out(2, at("09:40")))
+    wait_until("09:10")
+    expect ann.send(Server.errands.come_back(1)) == 1
+    expect kim.send(Server.desk.call_next(1)) == 1
+    kim.send(Server.desk.mark_no_show(1))
+    expect went_ahead(bo) == [1]
+    _ = bo.send(Server.errands.come_back(2))
+    wait(1m)
+    bo.send(Server.errands.step_out(2, at("09:40")))
+    expect went_ahead(bo) == []
+  })
+}
+
 test "whoever is called from behind you is listed as going ahead, whoever was late before" {
   (late_id, places, own_id, is_finished) =
     (each(1..=3), each(1..=2), each(1..=3), each(false, true))
@@ -134,9 +183,9 @@ test "whoever is called from behind you is listed as going ahead, whoever was la
     last = kim.send(Server.desk.call_next(1))
     if is_finished { kim.send(Server.desk.finish(last)) }
 
-    went_ahead = waiting_of(own).away?.went_ahead else panic("not out")
-    for place in before.behind { expect went_ahead.has(place.number) }
-    for number in 1..own_id { expect number == late_id or not went_ahead.has(number) }
+    listed = went_ahead(own)
+    for place in before.behind { expect listed.has(place.number) }
+    for number in 1..own_id { expect number == late_id or not listed.has(number) }
   })
 }
 
