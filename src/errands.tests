@@ -10,6 +10,7 @@ import ./people { clerk }
 import ./standing { news }
 import ./tickets { in_line }
 import ./account
+import ./overview
 
 with scenarios
 
@@ -166,7 +167,7 @@ test "someone who falls behind you while you're out is listed, but only for that
   })
 }
 
-test "whoever is called from behind you is listed as going ahead, whoever was late before" {
+test "just those called from behind you are listed as going ahead, whoever was late before" {
   (late_id, places, own_id, is_finished) =
     (each(1..=3), each(1..=2), each(1..=3), each(false, true))
   play(() => {
@@ -183,9 +184,78 @@ test "whoever is called from behind you is listed as going ahead, whoever was la
     last = kim.send(Server.desk.call_next(1))
     if is_finished { kim.send(Server.desk.finish(last)) }
 
-    listed = went_ahead(own)
-    for place in before.behind { expect listed.has(place.number) }
-    for number in 1..own_id { expect number == late_id or not listed.has(number) }
+    expect went_ahead(own) == before.behind.map(place => place.number).sorted()
+  })
+}
+
+// ## Who went ahead, against what a watcher of the public screen would note down
+
+type Who = Int where 0 <= it <= 4
+type Move = go_or_return(Who) | return_late(Who) | leave(Who) | call | set_clock_back | restart
+
+// Steps out for a minute, comes back, or takes a ticket, whichever they can.
+fn go_or_return(customer: TestClient, kim: TestClient) {
+  if customer.send(Server.standing.mine()) is some(own) and own.stage is :waiting(waiting) {
+    if waiting.away is none {
+      customer.send(Server.errands.step_out(own.id, waiting.minute + 2m))
+    } else {
+      _ = customer.send(Server.errands.come_back(own.id))
+    }
+  } else {
+    finish_any_visit(kim)
+    _ = customer.send(Server.tickets.join("One more thing"))
+  }
+}
+
+fn finish_any_visit(kim: TestClient) {
+  for visit in kim.send(Server.overview.current()).serving {
+    kim.send(Server.desk.finish(visit.customer.ticket_id))
+  }
+}
+
+test "you're told of just those who were called from behind you during this errand" (
+  moves: [Move; 24],
+) {
+  set_time_limit(120s)
+  play(() => {
+    (kim, customers) = (clerk("kim"), ["ann", "bo", "cy", "di", "ed"].map(name => in_line(name)))
+    var noted = Map<Int, List<Int>>()  // by the number of each ticket that's out
+    for move in moves {
+      match move {
+        :go_or_return(who) => go_or_return(customers[who], kim)
+        :return_late(who) => {
+          wait(8m)
+          go_or_return(customers[who], kim)
+        }
+        :leave(who) => if customers[who].send(Server.standing.mine()) is some(own)
+            and own.stage is :waiting(_) {
+          customers[who].send(Server.tickets.leave(own.id))
+        }
+        :call => {
+          finish_any_visit(kim)
+          places = kim.send(Server.board.numbers()).places
+          next = places.find_where(place => place.is_here) else continue
+          _ = kim.send(Server.desk.call_next(1))
+          for passed in places[..next] {
+            noted.get_or_insert(passed.number, []).push(places[next].number)
+          }
+        }
+        :set_clock_back => scenarios.move_clock(-3m)
+        :restart => {
+          kill()
+          start([])
+        }
+      }
+
+      for customer in customers {
+        own = customer.send(Server.standing.mine()) else continue
+        if own.stage is :waiting(waiting) and waiting.away is some(away) {
+          expect away.went_ahead == (noted.get(own.number) else []).sorted()
+        } else {
+          _ = noted.swap_remove(own.number)
+        }
+      }
+    }
   })
 }
 
