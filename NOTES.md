@@ -25,13 +25,14 @@ The line:
 12. A ticket keeps its holder and its number.
 13. While I hold a ticket, in line or at a desk, only an admin can disable my account.
 14. A ticket taken from an account never makes the line longer than 450.
+15. Someone is listed as having gone ahead of me if, and only if, they were called from behind me during this errand.
 
 ## Other rules
 - A reason has up to 140 characters, and can't be edited.
 - A return time has to be within two hours, and is rounded up to a whole minute.
 - "I'm back" is taken on trust, and there's no limit on errands.
 - Lateness is charged when you come back. If there are too few people behind you, the rest is forgiven. The move shows on the public screen, so a watcher can tell roughly how late you were.
-- "Went ahead while you were out" lists those called since you left who joined after you, or who had lost places. So it may list a late returner who was still ahead of you.
+- "Went ahead while you were out" is in order of number. A call that an earlier release saved doesn't say whom it passed, so it's listed if that ticket joined after yours or had lost places.
 - A no-show at a desk needs no grace period: the clerk judges. It can't be undone, so that customer has to take a new ticket.
 - Any clerk may end any visit, so that an abandoned desk can be freed.
 - Desks are numbered from 1 to 20, and each device remembers its own.

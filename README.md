@@ -32,6 +32,7 @@ Then open http://127.0.0.1:8081, and sign in as that admin. To be a customer too
 | A ticket is logged only as it ends, and as served only if it was at a desk | Proved for every change |
 | Nobody holds two tickets, and a clerk or a desk has one customer | Proved of a new server, and that every change keeps it so |
 | You can always step out for up to two hours if you're here, and come back while you're still in line. A free clerk at a free desk can call whenever someone is here | Proved that those three mutations don't refuse. That they don't panic, and that other fair requests go through, are only tested |
+| Your saved list of who went ahead has just those who were called from behind you, and lasts just as long as that errand | Proved for every change. That your screen shows that list is only tested, as is its guess about calls that an earlier release saved |
 | Everyone behind you is counted among those who may go ahead | Proved for the function that divides them into "likely" and "could". That the screens show the right things is otherwise only tested, including every estimate |
 
 | Privacy | How we know |

@@ -19,7 +19,7 @@ export mutation call_next(clerk: Staff, edit db: State, edit tx: Tx, desk: Desk)
   // A free clerk at a free desk is never refused while someone is here, and gets them at that desk.
   claim succeeds == (is_free and any waiting in old db.line.tickets { waiting.errand is none })
   claim if succeeds {
-    db.visits.row(result)?.call == Call { clerk_id: clerk.id, desk, at: tx.now }
+    db.visits.row(result)?.call == Call { clerk_id: clerk.id, desk, at: tx.now, is_listed: true }
   }
 
   if db.visit_where(visit => visit.call.clerk_id == clerk.id) is some(own) {
@@ -31,8 +31,11 @@ export mutation call_next(clerk: Staff, edit db: State, edit tx: Tx, desk: Desk)
     fail calls.invalid("{colleague} is serving someone at desk {desk}. Choose another desk.")
   }
 
+  passed = db.line.out_at_front()
   ticket = db.line.take_next() else fail calls.invalid("Nobody is here to call right now.")
-  db.visits.insert(ticket.id, Visit { ticket, call: Call { clerk_id: clerk.id, desk, at: tx.now } })
+  db.list_as_going_ahead(ticket, passed)
+  call = Call { clerk_id: clerk.id, desk, at: tx.now, is_listed: true }
+  db.visits.insert(ticket.id, Visit { ticket, call })
   ticket.id
 }
 

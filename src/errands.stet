@@ -66,5 +66,7 @@ export mutation come_back(user: User, edit db: State, edit tx: Tx, id: Int) -> I
 
   position = access.held_position(db, user, id)
   if db.line.tickets[position].is_here() { return none }
-  db.line.come_back(position, tx.now)
+  places_lost = db.line.come_back(position, tx.now)
+  db.forget_who_went_ahead(id)
+  places_lost
 }

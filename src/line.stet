@@ -104,11 +104,11 @@ pub fn Line.come_back(edit self, position: Size, now: Moment) -> Size {
   claim @tickets[position + result].places_lost == was[position].places_lost + result
 
   // Those who are passed move up by one, and everyone else stays where they were.
-  claim every i in 0..was.size {
-    if position < i <= position + result {
-      @tickets[i - 1] == was[i]
+  claim every i, ticket in @tickets {
+    if position <= i < position + result {
+      ticket == was[i + 1]
     } else {
-      i == position or @tickets[i] == was[i]
+      i == position + result or ticket == was[i]
     }
   }
 
@@ -120,6 +120,11 @@ pub fn Line.come_back(edit self, position: Size, now: Moment) -> Size {
   _ = @tickets.remove(position)
   @tickets.insert(position + places, ticket)
   places
+}
+
+// Those whom the next call would pass over.
+pub fn Line.out_at_front(self) -> List<Ticket> {
+  @tickets[..(@tickets.find_where(ticket => ticket.is_here()) else @tickets.size)]
 }
 
 // Removes and returns the person to call, or none if nobody is here.

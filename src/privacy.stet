@@ -51,11 +51,13 @@ pub fn pace_tells_nothing(a: State, b: State, now: Now) -> ProofOnly<Bool> fails
 
 // ## What a customer can ask or do
 
-// They also know their own name, their own ticket and their own requests.
+// They also know their own name, their own ticket and their own requests, and the public screen has
+// shown them who went ahead of whom.
 spec fn look_alike_to_customer(a: State, b: State, user: User) -> Bool {
   user.role < Role.clerk.rank()
     and look_alike_in_public(a, b)
     and identical(a.log, b.log)
+    and identical(a.went_ahead, b.went_ahead)
     and a.names.row(user.id) == b.names.row(user.id)
     and every i, ticket in a.line.tickets {
       other = b.line.tickets[i]

@@ -193,6 +193,42 @@ pub fn logs_only_endings(before: State, after: State) -> Bool {
   })
 }
 
+// Together, these three say that your list has just those who were called from behind you during
+// this errand.
+pub fn lists_every_passing(before: State, after: State) -> Bool {
+  after.visits.all_changes(before.visits, (id, _, row) => {
+    visit = row else return true
+    position = before.line.position_of(id) else return true
+    visit.call.is_listed and before.line.tickets[..position].all(passed => {
+      after.went_ahead.get((passed.id, id)) == visit.ticket.number
+    })
+  })
+}
+
+pub fn lists_only_passings(before: State, after: State) -> Bool {
+  after.went_ahead.all_changes(before.went_ahead, ((id, called_id), _, number) => {
+    if number is none { return true }
+    position = before.line.position_of(called_id) else return false
+    after.visits.get(called_id)?.ticket.number == number
+      and before.line.tickets[..position].any(passed => passed.id == id)
+      and is_out(after, id)
+  })
+}
+
+pub fn keeps_lists_for_errands(before: State, after: State) -> Bool {
+  are_kept = after.went_ahead.all_changes(before.went_ahead, ((id, _), _, number) => {
+    number is not none or not is_out(after, id)
+  })
+
+  are_kept and before.line.tickets.all(was => {
+    was.errand is none or is_out(after, was.id) or after.went_ahead.count_under(was.id) == 0
+  })
+}
+
+fn is_out(db: State, id: Int) -> Bool {
+  db.line.tickets.any(ticket => ticket.id == id and ticket.errand is not none)
+}
+
 pub fn has_one_ticket_each(db: State) -> Bool {
   open_tickets = db.line.tickets + db.visits.all().map(row => row.value().ticket)
   are_distinct(open_tickets.filter_map(ticket => copy ticket.customer_id))

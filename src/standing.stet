@@ -6,7 +6,7 @@ import ./access
 import ./board { places_of }
 import ./line { Ticket }
 import ./pace
-import ./state { State }
+import ./state { Call, State }
 
 pub type Outcome = state.Outcome
 
@@ -71,15 +71,18 @@ fn waiting_at(db: State, position: Size, now: Moment) -> Waiting {
   }
 }
 
-// Someone who joined earlier may have been behind you too, if they had lost places.
 fn went_ahead_of(db: State, id: Int, since: Moment) -> List<Int> {
-  passed = called_since(db, since).filter(ticket => ticket.id > id or ticket.places_lost > 0)
-  passed.map(ticket => ticket.number).sorted()
+  // An unlisted call doesn't say whom it passed. It may have been you if its ticket joined after
+  // yours, or had lost places.
+  guessed = unlisted_calls(db, since).filter(ticket => ticket.id > id or ticket.places_lost > 0)
+  (db.went_ahead.all().under(id).values() + guessed.map(ticket => ticket.number)).sorted()
 }
 
-fn called_since(db: State, since: Moment) -> List<Ticket> {
+fn unlisted_calls(db: State, since: Moment) -> List<Ticket> {
   recent = db.log.all_by(it => it.ended_at).from(since).values()
-  ended = recent.filter(entry => entry.call is some(call) and call.at >= since)
-  at_desks = db.visits.all().values().filter(visit => visit.call.at >= since)
+  ended = recent.filter(entry => entry.call is some(call) and is_unlisted(call, since))
+  at_desks = db.visits.all().values().filter(visit => is_unlisted(visit.call, since))
   ended.map(entry => copy entry.ticket) + at_desks.map(visit => copy visit.ticket)
 }
+
+fn is_unlisted(call: Call, since: Moment) -> Bool { not call.is_listed and call.at >= since }

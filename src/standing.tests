@@ -14,6 +14,27 @@ with scenarios
 // What the bottom of their ticket says.
 pub fn news(tab: BrowserTab) -> List<Text> { tab.texts(css(".news > *")) }
 
+// Tickets 1 to 5 have joined, and 2 is out. The calls of 1, 3 and 4 are as they used to be saved.
+test "calls that were saved without a list are still shown, along with newer ones" {
+  (left_at, now) = (at("09:05"), at("09:10"))
+  var db = State {}
+  for _ in 0..5 { _ = db.line.join(none, at("09:00")) }
+  db.line.step_out(1, line.Errand { left_at, back_at: at("09:30") })
+  for desk_number in 1..=3 {
+    ticket = db.line.take_next() else panic("someone is here")
+    call = Call { clerk_id: "kim", desk: desk_number, at: now }
+    if ticket.id == 4 {
+      db.visits.insert(ticket.id, state.Visit { ticket, call })
+    } else {
+      db.log.insert(ticket.id, state.Entry { ticket, call, outcome: :served, ended_at: now })
+    }
+  }
+
+  db.went_ahead.put((2, 5), 5)
+  expect went_ahead_of(db, 2, left_at) == [3, 4, 5]
+  expect went_ahead_of(db, 2, now + 1s) == [5]
+}
+
 test "a newcomer signs up, takes a ticket, moves up, is called and is thanked" with test_tabs {
   play(() => {
     (kim, ann, _, _) = (clerk("kim"), in_line("ann"), in_line("bo"), in_line("cy"))

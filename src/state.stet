@@ -22,7 +22,8 @@ pub data Request { name: UserName, reason: Reason }
 // No account has this id, so only clerks can read a paper ticket's request.
 pub const paper_owner = "clerks"
 
-pub data Call { clerk_id: Text, desk: Desk, at: Moment }
+// `is_listed` is false for a call that was saved before the State had `went_ahead`.
+pub data Call { clerk_id: Text, desk: Desk, at: Moment, is_listed: Bool = false }
 
 // A ticket that has been called, and isn't finished with.
 pub data Visit { ticket: Ticket, call: Call }
@@ -49,6 +50,10 @@ pub type State {
   pub requests: store.Table<Int, Private<Request>> = store.Table(),
   pub visits: store.Table<Int, Visit> = store.Table(),
   pub log: store.Table<Int, Entry, store.InMemory, EntryIndexes> = store.Table(),
+
+  // The number of each ticket that was called from behind one that's out, until that errand ends.
+  // The key has the id of the one that's out, and then of the one that was called.
+  pub went_ahead: store.Table<(Int, Int), Int> = store.Table(),
 }
 
 pub State is store.Tables
@@ -147,6 +152,24 @@ pub State is saved_state.Stored {
       tx.keeps_rule("a ticket is logged only as it ends", rules.logs_only_endings(before, after))
     proved require as_it_ends
 
+    all_listed = tx.keeps_rule(
+      "a call is listed for everyone that it passes",
+      rules.lists_every_passing(before, after),
+    )
+    proved require all_listed
+
+    truly_listed = tx.keeps_rule(
+      "only a call from behind you is listed",
+      rules.lists_only_passings(before, after),
+    )
+    proved require truly_listed
+
+    for_errand = tx.keeps_rule(
+      "a list lasts as long as its errand",
+      rules.keeps_lists_for_errands(before, after),
+    )
+    proved require for_errand
+
     // No change can break the invariants below, so nobody gets a 500 from one.
     if not tx.skips_proof {
       proved require if rules.no_two_tickets_share_a_holder(before) {
@@ -179,14 +202,30 @@ pub fn State.open_ticket_of(self, customer_id: Str) -> Ticket? {
     else @visit_where(visit => visit.ticket.customer_id == customer_id)?.ticket
 }
 
+pub fn State.list_as_going_ahead(edit self, called: Ticket, passed: [Ticket]) {
+  for done, ticket in passed {
+    invariant every i in 0..done { @went_ahead.row((passed[i].id, called.id)) == called.number }
+    invariant every key: (Int, Int) {
+      @went_ahead.row(key) == (old @went_ahead).row(key)
+        or (key.1 == called.id and any i in 0..done { passed[i].id == key.0 })
+    }
+
+    @went_ahead.put((ticket.id, called.id), called.number)
+  }
+}
+
+pub fn State.forget_who_went_ahead(edit self, id: Int) { _ = @went_ahead.remove_range(:under(id)) }
+
 pub fn State.end_in_line(edit self, position: Size, outcome: Outcome, now: Moment) {
   ticket = @line.remove(position)
+  @forget_who_went_ahead(ticket.id)
   @log.insert(ticket.id, Entry { ticket, call: none, outcome, ended_at: now })
 }
 
 pub fn State.turn_everyone_away(edit self, now: Moment) {
   claim every ticket in old @line.tickets { @log.has(ticket.id) }
 
+  @went_ahead.clear()
   left_over = @line.start_over()
   for done, ticket in left_over {
     invariant every i in 0..done { @log.has(left_over[i].id) }

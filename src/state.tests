@@ -25,7 +25,16 @@ fn request_of(owner: Str) -> Private<Request> {
 }
 
 fn seat(edit db: State, take ticket: Ticket, clerk_id: Str, desk: Desk) {
-  db.visits.put(ticket.id, Visit { ticket, call: Call { clerk_id, desk, at: noon } })
+  db.visits.put(ticket.id, Visit {
+    ticket,
+    call: Call { clerk_id, desk, at: noon, is_listed: true },
+  })
+}
+
+// Calls Di, who passes Cy.
+fn call_di(edit db: State, clerk_id: Str = "lee", desk: Desk = 2) {
+  seat(edit db, db.line.remove(1), clerk_id, desk)
+  db.went_ahead.put((3, 4), 4)
 }
 
 fn log_as(edit db: State, take ticket: Ticket, outcome: Outcome) {
@@ -77,9 +86,8 @@ test "a ticket keeps its holder and its number" {
 }
 
 test "only a clerk calls or ends a visit" {
-  expect broken_by("lee", db => seat(edit db, db.line.remove(1), "lee", 2)) is none
-  expect broken_by("cy", db => seat(edit db, db.line.remove(1), "lee", 2))
-    == "only a clerk calls or ends a visit"
+  expect broken_by("lee", db => call_di(edit db)) is none
+  expect broken_by("cy", db => call_di(edit db)) == "only a clerk calls or ends a visit"
 }
 
 test "only a clerk opens or closes the line" {
@@ -193,6 +201,38 @@ test "a ticket is logged only as it ends" {
   expect broken_by("ann", db => log_as(edit db, at_desk, each(:served, :no_show))) == rule
 }
 
+test "a call is listed for everyone that it passes" {
+  rule = "a call is listed for everyone that it passes"
+  expect broken_by("lee", db => seat(edit db, db.line.remove(1), "lee", 2)) == rule
+  marked_as_old = broken_by("lee", db => {
+    call_di(edit db)
+    _ = db.visits.update(4, visit => { visit.call.is_listed = false })
+  })
+
+  expect marked_as_old == rule
+}
+
+test "only a call from behind you is listed" {
+  var before = sample()
+  before.line.step_out(2, Errand { left_at: noon, back_at: noon + 1h })  // Ed, who is behind Di
+  (id, called_id) = each((5, 4), (3, 2), (3, 5))
+  listed_too = broken_from(before, noon, "lee", db => {
+    call_di(edit db)
+    db.went_ahead.put((id, called_id), called_id)
+  })
+
+  expect listed_too == "only a call from behind you is listed"
+}
+
+test "a list lasts as long as its errand" {
+  var before = sample()
+  call_di(edit before)
+  rule = "a list lasts as long as its errand"
+  expect broken_from(before, noon, "cy", db => db.end_in_line(0, :left, noon)) is none
+  expect broken_from(before, noon, "cy", db => db.forget_who_went_ahead(3)) == rule
+  expect broken_from(before, noon, "cy", db => { _ = db.line.come_back(0, noon) }) == rule
+}
+
 test "nobody holds two tickets" {
   expect broken_by("ann", db => issue(edit db, "ann", "ann")) is none
   holder = each("bo", "cy")
@@ -201,6 +241,6 @@ test "nobody holds two tickets" {
 
 test "each clerk and desk has one customer" {
   (clerk_id, desk) = each(("kim", 2), ("lee", 1))
-  expect broken_by("lee", db => seat(edit db, db.line.remove(1), clerk_id, desk))
+  expect broken_by("lee", db => call_di(edit db, clerk_id, desk))
     == "each clerk and desk has one customer"
 }
