@@ -38,7 +38,7 @@ Then open http://127.0.0.1:8081, and sign in as that admin. To be a customer too
 | Privacy | How we know |
 |-|-|
 | Your reason is saved as yours, or as the clerks' if it's on paper, and never changes hands | Proved for every change |
-| Your reason is saved nowhere else | Proved for both ways of taking a ticket. The compiler checks that only three queries can read it back: your own screen's, the desk's and the log's. It also checks that no other file's route or job calls them, but wouldn't stop a mutation that's added to one of their own three files |
+| Your reason is saved nowhere else | Proved for both ways of taking a ticket. The compiler checks that only three queries can read it back: your own screen's, the desk's and the log's. It also checks that no other file's route or job calls them, and that nothing in their own three files saves a change, or uses a file or the network. It wouldn't stop one of those from printing a reason to the server's log |
 | Only clerks and you can read your reason | Proved for the one function that those queries read it by |
 | The public screen tells nothing of a name, a reason, or the return time of anyone in line | Proved for both of its queries |
 | A customer is told nothing of anyone else's | Proved for their own screen's query, and for the replies and refusals when they join, step out, come back or leave |

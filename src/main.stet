@@ -35,6 +35,9 @@ claim never uses overview.current except [overview.add_routes]
 claim never uses history.of_day except [history.add_routes]
 claim never uses standing.mine except [standing.add_routes]
 
+// Their own files are only served by way of this function, whose claims let them change nothing.
+claim never uses access.request except [routes.add_reason_readers]
+
 // Nothing starts or ends an errand but these two mutations, whose claims say what they save.
 claim never uses line.Line.step_out except [errands.step_out]
 claim never uses line.Line.come_back except [errands.come_back]

@@ -27,16 +27,26 @@ pub fn add(edit router: backend.Router) {
   board.add_routes(edit router)
   desk.add_routes(edit router)
   errands.add_routes(edit router)
-  history.add_routes(edit router)
   hours.add_routes(edit router)
-  overview.add_routes(edit router)
   people.add_routes(edit router)
   reset.add_routes(edit router)
-  standing.add_routes(edit router)
   tickets.add_routes(edit router)
+  add_reason_readers(edit router)
   backend.add_sign_out(edit router, database)
   router.background(() => account_mail.send_codes(database))
   router.background(() => account_mail.send_links(database))
+}
+
+// These files can read the reason for a visit, so nothing in them may save or send anything but its
+// reply. Put a mutation in another file.
+pub fn add_reason_readers(edit router: backend.Router) {
+  claim never uses state.State.rules  // which every change runs
+  claim never uses files
+  claim never uses network
+
+  history.add_routes(edit router)
+  overview.add_routes(edit router)
+  standing.add_routes(edit router)
 }
 
 // Says who sent each request.
