@@ -46,3 +46,17 @@ pub fn held_position(db: State, user: User, id: Int) -> Size {
 
   fail calls.not_found("That ticket is no longer in the line.")
 }
+
+pub spec fn has_ticket(db: State, customer_id: Str) -> Bool {
+  (any ticket in db.line.tickets { ticket.customer_id == customer_id })
+    or any id: Int { db.visits.row(id)?.ticket.customer_id == customer_id }
+}
+
+// Someone who is disabled can't come back from an errand, or see that they've been called.
+pub fn check_may_disable(db: State, user: User, id: Str) {
+  claim fails == (user.role < Role.admin.rank() and has_ticket(db, id))
+
+  if user.role < Role.admin.rank() and db.open_ticket_of(id) is some(held) {
+    fail calls.forbidden("They hold ticket {held.number}, so only an admin can disable them.")
+  }
+}

@@ -10,6 +10,7 @@ import server/compression
 import server/config
 import server/earlier_pages
 import server/http
+import server/members
 import server/private_rows
 import server/saved_state
 import ./access
@@ -41,6 +42,9 @@ claim never uses access.request except [routes.add_reason_readers]
 // Nothing starts or ends an errand but these two mutations, whose claims say what they save.
 claim never uses line.Line.step_out except [errands.step_out]
 claim never uses line.Line.come_back except [errands.come_back]
+
+// Nothing disables an account but this mutation, whose claim says when it may.
+claim never uses members.disable except [people.set_disabled]
 
 fn main() {
   system.private_file_modes()  // so that this machine's other users can't read what it saves

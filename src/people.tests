@@ -1,11 +1,18 @@
+import tasks
 import test_tabs { open_tab }
 import server/scenarios { TestClient, anonymous, checkpoint }
 import ./account { joined, mailed_code, signed_in }
-import ./main { play }
+import ./board
+import ./desk
+import ./errands
+import ./hours
+import ./main { at, play, wait_until }
 import ./overview { rows }
 import ./people
 import ./reset
 import ./roles { Role }
+import ./standing
+import ./tickets { in_line }
 
 // Returns someone whom the admin has invited, and their account's id.
 pub fn invited(name: Str, role: Role = :customer) -> (TestClient, Text) {
@@ -54,6 +61,70 @@ test "a clerk can't give a role, or change their equals or an admin" with scenar
     for person in ann.send(Server.people.list()) {
       expect ann.send(Server.people.set_disabled(person.id, true)) fails e and e.kind is :forbidden
     }
+  })
+}
+
+test "only an admin can disable someone who holds a ticket, in line or at a desk"
+    with scenarios, test_tabs {
+  play(() => {
+    (admin, kim) = (signed_in("admin"), clerk("kim"))
+    hours.begin_second_day(kim)
+    (ann, bo) = (in_line("ann"), in_line("bo"))
+    (ann_id, bo_id) = (id_of(kim, "ann"), id_of(kim, "bo"))
+    ticket_id = ann.send(Server.standing.mine())?.id else panic("Ann is in line")
+    ann.send(Server.errands.step_out(ticket_id, at("09:20")))
+
+    (office, refusal) =
+      (kim.open_tab("/people"), "They hold ticket 1, so only an admin can disable them.")
+    office.click("Actions for ann@example.com")
+    office.click("Disable")
+    expect office.is_visible(refusal)
+    office.close()
+
+    wait_until("09:15")
+    expect ann.send(Server.errands.come_back(ticket_id)) == 0
+    expect kim.send(Server.desk.call_next(1)) == ticket_id
+    expect kim.send(Server.people.set_disabled(ann_id, true)) fails e and e.message == refusal
+    kim.send(Server.desk.finish(ticket_id))
+    kim.send(Server.people.set_disabled(ann_id, true))
+    expect ann.send(Server.standing.mine()) fails e and e.kind is :signed_out
+
+    admin.send(Server.people.set_disabled(bo_id, true))
+    expect bo.send(Server.standing.mine()) fails e and e.kind is :signed_out
+    expect kim.send(Server.board.numbers()).places.map(place => place.number) == [2]
+    kim.send(Server.people.set_disabled(bo_id, false))
+    expect signed_in("bo").send(Server.standing.mine())?.number == 2
+  })
+}
+
+test "someone who takes a ticket just as a clerk disables them is never left disabled with it"
+    with scenarios {
+  play(() => {
+    (kim, (ann, ann_id)) = (clerk("kim"), invited("ann"))
+
+    // If her request is slow, she has been signed in before she's disabled, and is saved after.
+    sender = if each(false, true) { ann.with_slow_body(1s) } else { ann }
+    simulate(only: [], () => {
+      replies = tasks.map_index(2, i => if i == 0 {
+        kim.post_call(Server.people.set_disabled(ann_id, true))
+      } else {
+        sender.post_call(Server.tickets.join("Pay a fine"))
+      })
+
+      expect replies.count(reply => reply.status() == 200) == 1
+    })
+  })
+}
+
+test "a clerk can't get rid of a ticket's holder by inviting them again and withdrawing that"
+    with scenarios {
+  play(() => {
+    kim = clerk("kim")
+    ann = if each(false, true) { invited("ann").0 } else { joined("ann") }
+    _ = ann.send(Server.tickets.join("Pay a fine"))
+    _ = kim.post_call(Server.people.invite("ann", "ann@example.com", :customer))
+    expect kim.send(Server.people.withdraw(id_of(kim, "ann"))) fails e and e.code == "in_use"
+    expect ann.send(Server.standing.mine())?.number == 1
   })
 }
 
