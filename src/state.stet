@@ -170,6 +170,12 @@ pub State is saved_state.Stored {
     )
     proved require for_errand
 
+    room_left = tx.keeps_rule(
+      "the last places are kept for paper tickets",
+      rules.leaves_places_for_paper(before, after),
+    )
+    proved require room_left
+
     // No change can break the invariants below, so nobody gets a 500 from one.
     if not tx.skips_proof {
       proved require if rules.no_two_tickets_share_a_holder(before) {

@@ -233,6 +233,18 @@ test "a list lasts as long as its errand" {
   expect broken_from(before, noon, "cy", db => { _ = db.line.come_back(0, noon) }) == rule
 }
 
+test "the last places are kept for paper tickets" {
+  var before = sample()
+  while before.line.tickets.size < 449 { issue(edit before, none, paper_owner) }
+  expect broken_from(before, noon, "ann", db => issue(edit db, "ann", "ann")) is none
+
+  issue(edit before, none, paper_owner)
+  expect broken_from(before, noon, "lee", db => issue(edit db, none, paper_owner)) is none
+  holder = each("ann", "lee")
+  expect broken_from(before, noon, holder, db => issue(edit db, holder, holder))
+    == "the last places are kept for paper tickets"
+}
+
 test "nobody holds two tickets" {
   expect broken_by("ann", db => issue(edit db, "ann", "ann")) is none
   holder = each("bo", "cy")

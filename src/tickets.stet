@@ -11,6 +11,9 @@ pub type Reason = state.Reason
 
 const max_per_hour = 10
 
+// The rest of the line is kept for paper tickets, so that it can't be filled from afar.
+const max_size_for_accounts = 450
+
 // Returns the new ticket's number.
 export mutation join(user: User, edit db: State, edit tx: Tx, reason: Reason) -> Int {
   if db.open_ticket_of(user.id) is some(held) {
@@ -44,9 +47,16 @@ export mutation issue_on_paper(
 }
 
 fn issue(edit db: State, customer_id: Text?, take request: Request, now: Moment) -> Int {
+  spec room = if customer_id is none { 500 } else { 450 }
+  claim succeeds == (old db.is_open and old db.line.tickets.size < room)
+
   if not db.is_open { fail calls.invalid("The line is closed to new tickets.") }
   if db.line.tickets.size >= line.max_size {
     fail calls.invalid("The line is full. Please try again in a while.")
+  }
+
+  if customer_id is not none and db.line.tickets.size >= max_size_for_accounts {
+    fail calls.invalid("The line is nearly full. Please ask a clerk for a paper ticket.")
   }
 
   ticket = db.line.join(customer_id, now)

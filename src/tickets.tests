@@ -1,9 +1,11 @@
+import tasks
 import test_tabs
 import server/scenarios { TestClient, anonymous, kill, start }
 import ./account { joined }
 import ./main { at, play, wait_until }
 import ./overview { rows }
 import ./people { clerk }
+import ./desk
 import ./errands
 import ./hours
 
@@ -120,19 +122,56 @@ test "a customer can't issue a paper ticket, or act for one" {
   })
 }
 
-test "a full line takes nobody more, and the public screen counts those that don't fit"
+const nearly_full = "The line is nearly full. Please ask a clerk for a paper ticket."
+
+fn issue_on_paper_until(kim: TestClient, last_number: Int) {
+  while kim.send(Server.tickets.issue_on_paper("Mr Ito", "Bus pass")) < last_number {}
+}
+
+test "the last 50 places are for paper, and the public screen counts those that don't fit"
     with test_tabs {
   set_time_limit(120s)
   play(() => {
-    (kim, ann) = (clerk("kim"), joined("ann"))
-    for _ in 0..500 {
-      _ = kim.send(Server.tickets.issue_on_paper("Mr Ito", "Bus pass"))
-    }
+    (kim, ann, bo) = (clerk("kim"), joined("ann"), joined("bo"))
+    (joining, on_paper) =
+      (Server.tickets.join("Pay a fine"), Server.tickets.issue_on_paper("Mr Ito", "Bus pass"))
+    issue_on_paper_until(kim, 449)
+    expect ann.send(joining) == 450
+    phone = bo.open_tab("/")
+    phone.type("What do you need?", "Pay a fine")
+    phone.click("Take a ticket")
+    expect phone.is_visible(nearly_full)
+    phone.close()
+    expect ann.send(joining) fails e and e.message == "You already have ticket 450."
 
-    expect ann.send(Server.tickets.join("Pay a fine")) fails e
-      and e.message.contains("The line is full")
-    expect test_tabs.open_tab("/screen").is_visible("+485 more")
-    kim.send(Server.tickets.leave(1))
-    expect ann.send(Server.tickets.join("Pay a fine")) == 501
+    for number in 451..=500 { expect kim.send(on_paper) == number }
+    full = "The line is full. Please try again in a while."
+    expect kim.send(on_paper) fails e and e.message == full
+    expect bo.send(joining) fails e and e.message == full
+    screen = test_tabs.open_tab("/screen")
+    expect screen.is_visible("+485 more")
+    screen.close()
+
+    for _ in 0..50 { _ = desk.serve_next(kim) }
+    expect bo.send(joining) fails e and e.message == nearly_full
+    _ = kim.send(Server.desk.call_next(1))
+    expect bo.send(joining) == 501
+  })
+}
+
+test "one of several gets the last place for an account, and other refusals come first" {
+  set_time_limit(120s)
+  play(() => {
+    (kim, ann, joining) = (clerk("kim"), joined("ann"), Server.tickets.join("Pay a fine"))
+    for _ in 0..10 { ann.send(Server.tickets.leave(ann.send(joining))) }
+    issue_on_paper_until(kim, 10 + 449)
+
+    rivals = [joined("bo"), joined("cy"), kim]
+    replies = tasks.map_index(rivals.size, i => "{rivals[i].send(joining)}" catch e { e.message })
+    expect replies.sorted() == ["460", nearly_full, nearly_full]
+
+    expect ann.send(joining) fails e and e.message.contains("a lot of tickets")
+    kim.send(Server.hours.set_open(false))
+    expect joined("di").send(joining) fails e and e.message == "The line is closed to new tickets."
   })
 }
