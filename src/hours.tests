@@ -42,6 +42,24 @@ test "a closed line serves those who are in it, and takes nobody new" with test_
   })
 }
 
+const warning = "The line has closed. If you're out when the desks finish, you may be turned away."
+
+test "a closed line warns those who are waiting, who can still step out" with test_tabs {
+  play(() => {
+    (kim, phone) = (clerk("kim"), in_line("ann").open_tab("/"))
+    expect not phone.is_visible(warning)
+    kim.send(Server.hours.set_open(false))
+    wait(2s)
+    expect phone.is_visible(warning)
+    phone.click("Step out until 9:20 AM")
+    expect phone.is_visible("Be back by 9:20 AM") and phone.is_visible(warning)
+    phone.click("I'm back")
+    _ = kim.send(Server.desk.call_next(1))
+    wait(2s)
+    expect phone.is_visible("Go to desk 1") and not phone.is_visible(warning)
+  })
+}
+
 test "ending the day tells those who are left, and starts the numbers again" with test_tabs {
   play(() => {
     (kim, ann, bo) = (clerk("kim"), in_line("ann"), in_line("bo"))

@@ -21,6 +21,7 @@ pub data Waiting {
   places_lost: Int,
   time_per_call: time.Milliseconds,
   minute: Moment,
+  is_open: Bool,
 }
 
 pub type Stage = waiting(Waiting) | called(desk: Int) | ended(Outcome)
@@ -68,6 +69,7 @@ fn waiting_at(db: State, position: Size, now: Moment) -> Waiting {
     places_lost: own.places_lost,
     time_per_call: pace.time_per_call(db, now),
     minute: now.round_down(1m),
+    is_open: db.is_open,
   }
 }
 

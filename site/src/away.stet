@@ -9,7 +9,7 @@ import ../../src/standing { Away, OwnTicket, Waiting }
 import ./alerts { AlertSwitch }
 import ./stubs { Stubs }
 import ./ticket_card { TicketCard }
-import ./waiting { Ahead, LeaveButton, WhoMayGoAhead }
+import ./waiting { Ahead, ClosingWarning, LeaveButton, WhoMayGoAhead }
 import ./wording
 
 pub view WaitingAway(ticket: OwnTicket, waiting: Waiting, away: Away) {
@@ -23,6 +23,7 @@ pub view WaitingAway(ticket: OwnTicket, waiting: Waiting, away: Away) {
   <div class="columns">
     <div class="stack">
       <Countdown ticket={ticket} waiting={waiting} back_at={away.back_at}/>
+      <ClosingWarning waiting={waiting}/>
       <button class="primary big" on.click={await come_back()}>
         <Icon name={icons.map_pin}/>"I'm back"
       </button>

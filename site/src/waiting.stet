@@ -25,6 +25,7 @@ pub view WaitingHere(ticket: OwnTicket, waiting: Waiting) {
           "Stay close to the desks."
         }
       </TicketCard>
+      <ClosingWarning waiting={waiting}/>
       <AlertSwitch/>
     </div>
     <div class="stack details">
@@ -43,6 +44,13 @@ pub view WaitingHere(ticket: OwnTicket, waiting: Waiting) {
       <LeaveButton ticket={ticket}/>
     </div>
   </div>
+}
+
+pub view ClosingWarning(waiting: Waiting) {
+  if waiting.is_open { return }
+  <p class="alert warning" role="status">
+    "The line has closed. If you're out when the desks finish, you may be turned away."
+  </p>
 }
 
 pub view Ahead(waiting: Waiting) {
