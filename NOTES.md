@@ -41,7 +41,7 @@ The line:
 - If an admin disables someone who holds a ticket, the ticket stays.
 - A new server's line is open. Closing it stops new tickets, including paper ones, and those in line are still served. They can still step out, but their screens warn that they may then be turned away.
 - Ending the day turns away whoever is left, and starts the numbers again from 1. The line has to be closed and the desks free. Nothing ends or restarts by itself at midnight.
-- The day may end while someone is out. The clerk's question says how many are out and not yet due, and the latest of their return times. Someone is due from their return time on.
+- The day may end while someone is out. The clerk's question says how many are out and not yet due, and the latest of their return times. Someone is due from their return time on. If someone has stepped out while the question was open, accepting asks it again.
 - Estimates use the average visit of the last hour, or five minutes if there was none, shared among the clerks who are serving or have served in the last ten minutes. They ignore a visit of over two hours, as one that was left open by mistake.
 - For four hours after their ticket ends, a customer is told how it ended.
 - Alerts have to be switched on after each reload, and need the page to stay open. Without a connection, the countdown and the reminder to head back go on, up to a minute or so behind.

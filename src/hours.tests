@@ -1,10 +1,12 @@
-import test_tabs { css, open_tab }
+import test_tabs { BrowserTab, css, open_tab }
 import server/scenarios { TestClient, wait }
 import ./account { joined }
 import ./board { stubs }
 import ./desk
-import ./main { play }
+import ./errands
+import ./main { at, play, wait_until }
 import ./people { clerk }
+import ./standing
 import ./tickets { in_line }
 
 with scenarios
@@ -57,6 +59,74 @@ test "a closed line warns those who are waiting, who can still step out" with te
     _ = kim.send(Server.desk.call_next(1))
     wait(2s)
     expect phone.is_visible("Go to desk 1") and not phone.is_visible(warning)
+  })
+}
+
+fn question(tab: BrowserTab) -> List<Text> { tab.texts(css("dialog :is(h2, p)")) }
+
+test "the clerk is told how many of those to be turned away are out and not yet due"
+    with test_tabs {
+  set_time_limit(120s)
+  play(() => {
+    (kim, customers) = (clerk("kim"), ["ann", "bo", "cy", "di"].map(name => in_line(name)))
+    for i, due in ["09:10", "09:45", "09:20"] {
+      customers[i].send(Server.errands.step_out(i + 1, at(due)))
+    }
+
+    wait_until("09:10")
+    (tab, phones) = (kim.open_tab("/desk"), customers.map(customer => customer.open_tab("/")))
+    tab.click("Close the line")
+    wait(2s)
+    expect phones.all(phone => phone.is_visible(warning))
+    tab.click("End the day")
+    expect question(tab)
+      == ["Turn away 4 people still in line?", "2 are out and not yet due, the last until 9:45 AM."]
+    tab.click("Cancel")
+    tab.click("Open the line")
+    wait(2s)
+    expect not phones.any(phone => phone.is_visible(warning))
+    for phone in phones { phone.close() }
+
+    wait_until("09:45")
+    tab.click("Close the line")
+    tab.click("End the day")
+    expect question(tab) == ["Turn away 4 people still in line?"]
+    tab.click("Turn them away")
+    for customer in customers {
+      expect customer.send(Server.standing.mine())?.stage == :ended(:turned_away)
+    }
+  })
+}
+
+test "the question goes by the time now, even at a desk where nothing has happened" with test_tabs {
+  play(() => {
+    (kim, ann) = (clerk("kim"), in_line("ann"))
+    ann.send(Server.errands.step_out(1, at("09:03")))
+    tab = kim.open_tab("/desk")
+    tab.click("Close the line")
+    wait(at("09:03") - 5s - Clock.now())
+    tab.click("End the day")
+    expect question(tab)[1..] == ["1 is out and not yet due, until 9:03 AM."]
+    tab.click("Cancel")
+    wait(10s)
+    tab.click("End the day")
+    expect question(tab) == ["Turn away 1 person still in line?"]
+  })
+}
+
+test "the clerk is asked again if someone steps out while the question is open" with test_tabs {
+  play(() => {
+    (kim, ann) = (clerk("kim"), in_line("ann"))
+    tab = kim.open_tab("/desk")
+    tab.click("Close the line")
+    tab.click("End the day")
+    ann.send(Server.errands.step_out(1, at("09:20")))
+    tab.click("Turn them away")
+    expect question(tab)
+      == ["Turn away 1 person still in line?", "1 is out and not yet due, until 9:20 AM."]
+    expect ann.send(Server.standing.mine())?.stage is some(:waiting(_))
+    tab.click("Turn them away")
+    expect ann.send(Server.standing.mine())?.stage == :ended(:turned_away)
   })
 }
 
