@@ -31,7 +31,7 @@ Then open http://127.0.0.1:8081, and sign in as that admin. To be a customer too
 | A ticket keeps its holder and its number, and is always in the line, at a desk or in the log, which is never rewritten | Proved for every change |
 | A ticket is logged only as it ends, and as served only if it was at a desk | Proved for every change |
 | While you hold a ticket, in line or at a desk, only an admin can disable you | Proved for the one mutation that disables an account, and the compiler checks that there's no other |
-| A ticket taken from an account never makes the line longer than 450 | Proved for every change. It's also proved that an open line has room until then, and for paper until 500 |
+| A ticket taken from an account never makes the line longer than 450 | Proved for every change. It's also proved that an open line isn't called full before then, or before 500 for paper. The order of the refusals is only tested |
 | Nobody holds two tickets, and a clerk or a desk has one customer | Proved of a new server, and that every change keeps it so |
 | You can always step out for up to two hours if you're here, and come back while you're still in line. A free clerk at a free desk can call whenever someone is here | Proved that those three mutations don't refuse. That they don't panic, and that other fair requests go through, are only tested |
 | Your saved list of who went ahead has just those who were called from behind you, and lasts just as long as that errand | Proved for every change. That your screen shows that list is only tested, as is its guess about calls that an earlier release saved |
@@ -50,7 +50,7 @@ The last two stop at the exports that are named in src/privacy.stet, and say not
 - That a return time isn't copied somewhere public, and stays hidden once its ticket is in the log.
 - That email addresses stay hidden.
 
-The proofs trust Stet's store and sign-in, including that no account gets the id "clerks". Races, lost replies, crashes and the management of accounts are only tested. No test listens to the chime.
+The proofs trust Stet's store and sign-in, including that no account gets the id "clerks". Races, lost replies, crashes, the warnings at closing time and the rest of the management of accounts are only tested. No test listens to the chime.
 
 ## Reading the code
 
