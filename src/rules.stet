@@ -32,7 +32,9 @@ pub fn saves_requests_for_holders(before: State, after: State) -> Bool {
 // So tickets that are taken from afar can't shut out someone at the counter.
 pub fn leaves_places_for_paper(before: State, after: State) -> Bool {
   after.line.tickets.size <= 450
-    or after.line.tickets.all(ticket => ticket.id <= before.line.last_id or ticket.customer_id is none)
+    or after.line.tickets.all(
+      ticket => ticket.id <= before.line.last_id or ticket.customer_id is none
+    )
 }
 
 // Otherwise a clerk could make someone's ticket a paper one, and then do as they like with it.
