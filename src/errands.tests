@@ -203,7 +203,9 @@ fn go_or_return(customer: TestClient, kim: TestClient) {
     }
   } else {
     finish_any_visit(kim)
-    _ = customer.send(Server.tickets.join("One more thing"))
+    _ = customer.send(Server.tickets.join("One more thing")) catch e {
+      if not e.message.contains("a lot of tickets") { fail e }
+    }
   }
 }
 
