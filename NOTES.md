@@ -7,8 +7,10 @@ None.
 Who may see and do what:
 - **Anyone** may watch the public screen. It shows ticket numbers, and never a name, a reason or a return time.
 - **A customer** may take a ticket, step out, come back and leave, for their own ticket alone. Of other people they see what the public screen shows.
-- **A clerk** may also read every ticket, call the next person, finish a visit, mark a no-show, look after paper tickets, and open or close the line. A clerk can't choose who is next, or step out or come back for someone who has an account.
-- **An admin** may also give out roles.
+- **Whoever has a paper ticket's current code** may read that ticket, step out, come back and leave, signed in or not. A code opens no other ticket, and tells no more of anyone else than the public screen does.
+- **A stand** may issue paper tickets. Without a code it learns no more of anyone than the public screen shows, and can't act for a ticket, even one that it issued. It's never also a clerk or an admin, and never holds a ticket.
+- **A clerk** may also read every ticket, call the next person, finish a visit, mark a no-show, look after paper tickets and give them new codes, and open or close the line. A clerk can't choose who is next, or step out or come back for someone who has an account.
+- **An admin** may also give out roles, and make a customer's account a stand or undo that.
 
 The line:
 1. The next person called is the first in line who is here. Nobody is called while they're out.
@@ -19,13 +21,15 @@ The line:
 6. A clerk serves one customer at a time, and so does a desk.
 7. Nobody holds two tickets at once, and no two people who are waiting have the same number.
 8. A ticket never just vanishes. It's in the line, at a desk or in the log, and the log is never rewritten.
-9. Only clerks and I can read the reason for my visit.
+9. Only clerks and I can read the reason for my visit. For a paper ticket, "I" is whoever has its current code.
 10. Until the day is ended, nobody can take me out of the line, except to call me or once I'm half an hour late.
 11. My lateness is measured from the return time that I gave, which can't be changed while I'm out.
 12. A ticket keeps its holder and its number.
 13. While I hold a ticket, in line or at a desk, only an admin can disable my account.
-14. A ticket taken from an account never makes the line longer than 450.
+14. Only a clerk's paper ticket can make the line longer than 450.
 15. Someone is listed as having gone ahead of me if, and only if, they were called from behind me during this errand.
+16. Every new paper ticket has a code, and an account's ticket never has one. Only a clerk can replace a code, and the old one then stops working at once.
+17. A code is shown once. It's never in /log or the server's log.
 
 ## Other rules
 - A reason has up to 140 characters, and can't be edited.
@@ -36,8 +40,15 @@ The line:
 - A no-show at a desk needs no grace period: the clerk judges. It can't be undone, so that customer has to take a new ticket.
 - Any clerk may end any visit, so that an abandoned desk can be freed.
 - Desks are numbered from 1 to 20, and each device remembers its own.
-- The line holds 500 people. Once it has 450 of any kind, only paper tickets are issued, and any account, even a clerk's, is told that it's nearly full. Every other refusal comes before that one.
-- An account can take ten tickets in an hour.
+- The line holds 500 people. Once it has 450 of any kind, only clerks issue paper tickets, and a stand or any account, even a clerk's, is told that it's nearly full. Every other refusal comes before that one.
+- An account can take ten tickets in an hour. A stand has no such limit.
+- A code is ten random letters and digits, without 0, O, 1, I or L, in two groups of five. Case, spaces and hyphens don't matter when it's entered.
+- A code works until four hours after its ticket ends. Wrong, replaced and expired codes all get "We don't know that code.", and wrong tries never lock anyone out.
+- A device remembers one code, whoever signs in or out, until "Forget this ticket" is pressed or the code stops working.
+- "New code" is for a paper ticket that's in the line, and changes nothing else about it. A paper ticket that an earlier release saved has no code until then.
+- A printed slip has just the number, the code and the app's address. That address is SITE_URL, or else the one that the page was opened at. The public screen shows it too, while the line is open.
+- An account can't be made a stand while it holds a ticket, in line or at a desk. A clerk has to be made a customer first, and a stand has to be undone before it's given a role. The codes that a stand issued outlast it.
+- A stand offers "Take a ticket" and "I have a ticket code", with no navigation, signing out or alerts. It returns to those on "Done", on "Cancel" in a form, or after 60 seconds without a touch or a key. It never remembers a code, and neither Back nor a reload brings back anything that was typed or shown.
 - If an admin disables someone who holds a ticket, the ticket stays.
 - A new server's line is open. Closing it stops new tickets, including paper ones, and those in line are still served. They can still step out, but their screens warn that they may then be turned away.
 - Ending the day turns away whoever is left, and starts the numbers again from 1. The line has to be closed and the desks free. Nothing ends or restarts by itself at midnight.
