@@ -35,3 +35,6 @@ td:has(> .described)::before { display: none }
 .sign-in-again > .row { order: -1 }
 .sign-in-again::backdrop { background: var(--background) }
 fieldset[name=code] { display: contents }
+
+/* A slip is printed by itself. The desk behind it has other people's reasons. */
+@media print { body:has(.slip) :not(:has(.slip), .slip, .slip *) { display: none !important } }

@@ -3,13 +3,14 @@
 import calls
 import server/backend { User }
 import server/private_rows
+import ./codes
 import ./line { Ticket }
 import ./roles { Role }
-import ./state { Request, State }
+import ./state { paper_owner, Request, State }
 
 fn is_clerk(user: User) -> Bool { user.role >= Role.clerk.rank() }
 
-// This is the only way to read the reason for a visit, as main.stet claims.
+// This and `request_by_code` are the only ways to read the reason for a visit, as main.stet claims.
 pub fn request(db: State, user: User, id: Int) -> Request {
   // It answers a clerk and the customer, and nobody else.
   claim succeeds
@@ -19,6 +20,45 @@ pub fn request(db: State, user: User, id: Int) -> Request {
   stored = db.requests.get(id) else fail calls.not_found()
   reader = private_rows.read_as(if is_clerk(user) { stored.owner } else { user.id })
   stored.read(reader) else fail calls.not_found()
+}
+
+const code_outlasts_ticket_by = 4h
+
+pub spec fn opens(db: State, code: Str, id: Int, now: Moment) -> Bool {
+  db.codes.row(id) == codes.hash_of(code)
+    and if db.log.row(id) is some(entry) { now - entry.ended_at <= 4h }
+}
+
+// Returns the id of the ticket that a code opens. Who is signed in makes no difference.
+pub fn opened_by(db: State, code: Str, now: Moment) -> Int {
+  claim if succeeds {
+    opens(db, code, result, now)
+  } else {
+    every id: Int { not opens(db, code, id, now) }
+  }
+
+  (id, _) = db.codes.find(it => it.hash, codes.hash_of(code)) else fail unknown_code()
+  if db.log.get(id) is some(entry) and now - entry.ended_at > code_outlasts_ticket_by {
+    fail unknown_code()
+  }
+
+  id
+}
+
+// It's the same for a code that's wrong, replaced or expired.
+fn unknown_code() -> calls.CallError {
+  calls.not_found("We don't know that code.").with_code("unknown_code")
+}
+
+// Returns the id and the request of the ticket that a code opens.
+pub fn request_by_code(db: State, code: Str, now: Moment) -> (Int, Request) {
+  claim if succeeds {
+    opens(db, code, result.0, now) and db.requests.row(result.0)?.owner == paper_owner
+  }
+
+  id = opened_by(db, code, now)
+  stored = db.requests.get(id) else fail unknown_code()
+  (id, stored.read(private_rows.read_as(paper_owner)) else fail unknown_code())
 }
 
 pub spec fn holds(user: User, ticket: Ticket) -> Bool {

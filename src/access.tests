@@ -5,11 +5,12 @@ import server/scenarios { TestClient }
 import ./account { joined, signed_in }
 import ./main { at, play }
 import ./people { id_of, invited }
-import ./tickets
+import ./tickets { on_paper }
 import ./errands
 import ./desk
 import ./hours
 import ./overview
+import ./standing
 
 // This fails if a customer can see or change what's another's, or use what's only for clerks. It
 // finds each export by itself.
@@ -19,7 +20,8 @@ test "each route keeps users apart" with scenarios {
     :shared("/_calls/account/join"),
     :shared("/_calls/board/*"),
     :shared("/_calls/reset/*"),
-    :shared("/_calls/tickets/join"),  // Everyone joins the same line.
+    :shared("/_calls/tickets/join"),                         // Everyone joins the same line.
+    :shared_input("POST /_calls/standing/by_code", "code"),  // It works for whoever has it.
   ])
 }
 
@@ -56,7 +58,7 @@ fn set_up_users(name: Str) -> Customer {
   expect signed_out.post("/_calls/sign_out", "").status() == 204
   ((colleague, _), (leaver, leaver_id)) =
     (invited("clerk-{name}", :clerk), invited("left-{name}", :clerk))
-  _ = colleague.send(Server.tickets.issue_on_paper("Mr Ito", "Bus pass"))
+  _ = user.send(Server.standing.by_code(on_paper(colleague).code))
   id = user.send(Server.tickets.join("Permit for {name}"))
   user.send(Server.errands.step_out(id, at("10:30")))
   _ = desk.serve_next(colleague)

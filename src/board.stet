@@ -1,4 +1,6 @@
 // What anyone may know about the line, without signing in.
+import error
+import settings
 import time
 import server/backend { Now }
 import ../share/forecast { Place }
@@ -26,4 +28,11 @@ export query numbers(db: State) -> Board by anyone {
 
 export query time_per_call(db: State, now: Now) -> time.Milliseconds by anyone {
   pace.time_per_call(db, now)
+}
+
+// This is empty if SITE_URL isn't set.
+export query site_url() -> Text by anyone {
+  url = settings.url("SITE_URL") catch invalid { fail error.other("{invalid}") }
+  text = Str(url else return "")
+  text.strip_suffix("/") else text
 }

@@ -7,14 +7,14 @@ import ./errands
 import ./main { at, play, wait_until }
 import ./people { clerk }
 import ./standing
-import ./tickets { in_line }
+import ./tickets { in_line, on_paper }
 
 with scenarios
 
 // After this, ids and numbers differ, so a scene notices if one is used for the other.
 pub fn begin_second_day(clerk: TestClient) {
   for _ in 0..9 {
-    clerk.send(Server.tickets.leave(clerk.send(Server.tickets.issue_on_paper("Early", "Bird"))))
+    clerk.send(Server.tickets.leave(on_paper(clerk, "Early", "Bird").number))
   }
 
   clerk.send(Server.hours.set_open(false))
@@ -30,12 +30,8 @@ test "a closed line serves those who are in it, and takes nobody new" with test_
     wait(2s)
     expect latecomer.is_visible("The line is closed") and not latecomer.is_visible("Take a ticket")
     expect screen.is_visible("The line is closed to new tickets.")
-    for issuing in [
-      Server.tickets.join("Pay a fine"),
-      Server.tickets.issue_on_paper("Mr Ito", "Bus pass"),
-    ] {
-      expect kim.send(issuing) fails e and e.message.contains("closed")
-    }
+    expect kim.send(Server.tickets.join("Pay a fine")) fails e and e.message.contains("closed")
+    expect on_paper(kim) fails e and e.message.contains("closed")
 
     expect desk.serve_next(kim) == 1
     wait(2s)

@@ -24,20 +24,23 @@ import ./routes
 import ./standing
 import ./state { database }
 
-// Only access.request can look inside a saved request.
-claim never uses private_rows.read_as except [access.request]
+// Only these two can look inside a saved request.
+claim never uses private_rows.read_as except [access.request, access.request_by_code]
 claim never uses private_rows.Private.read_for_index
 
-// Only these queries ask it to. The first two take `Staff`, and privacy.stet covers the third.
+// Only these queries ask them to. The first two take `Staff`, and privacy.stet covers the others.
 claim never uses access.request except [overview.current, history.of_day, standing.mine]
+claim never uses access.request_by_code except [standing.by_code]
 
 // And no other file's route or job calls them, to save, mail or pass on what they return.
 claim never uses overview.current except [overview.add_routes]
 claim never uses history.of_day except [history.add_routes]
 claim never uses standing.mine except [standing.add_routes]
+claim never uses standing.by_code except [standing.add_routes]
 
 // Their own files are only served by way of this function, whose claims let them change nothing.
 claim never uses access.request except [routes.add_reason_readers]
+claim never uses access.request_by_code except [routes.add_reason_readers]
 
 // Nothing starts or ends an errand but these two mutations, whose claims say what they save.
 claim never uses line.Line.step_out except [errands.step_out]

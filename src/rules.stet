@@ -37,6 +37,21 @@ pub fn leaves_places_for_paper(before: State, after: State) -> Bool {
     )
 }
 
+pub fn gives_codes(before: State, after: State) -> Bool {
+  after.line.tickets.all(ticket => {
+    ticket.id <= before.line.last_id or after.codes.has(ticket.id) == (ticket.customer_id is none)
+  })
+}
+
+// Whoever can set a ticket's code can do all that its holder can.
+pub fn keeps_codes(before: State, after: State, tx: Tx) -> Bool {
+  after.codes.all_changes(before.codes, (id, _, hash) => {
+    hash is not none
+      and (id > before.line.last_id or is_clerk(tx))
+      and after.line.tickets.any(ticket => ticket.id == id and ticket.customer_id is none)
+  })
+}
+
 // Otherwise a clerk could make someone's ticket a paper one, and then do as they like with it.
 pub fn tickets_keep_holders(before: State, after: State) -> Bool {
   was = before.line.tickets

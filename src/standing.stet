@@ -33,13 +33,27 @@ const ending_shown_for = 4h
 
 export query mine(user: User, db: State, now: Now) -> OwnTicket? {
   (ticket, stage) = try latest_ticket(db, user.id, now)
-  OwnTicket {
-    id: ticket.id,
-    number: ticket.number,
-    reason: access.request(db, user, ticket.id).reason,
-    joined_at: ticket.joined_at,
-    stage,
+  own_ticket(ticket, access.request(db, user, ticket.id).reason, stage)
+}
+
+export query by_code(db: State, now: Now, code: Text) -> OwnTicket by anyone {
+  (id, request) = access.request_by_code(db, code, now)
+  (ticket, stage) = ticket_with_id(db, id, now)
+  own_ticket(ticket, request.reason, stage)
+}
+
+fn own_ticket(ticket: Ticket, reason: Str, take stage: Stage) -> OwnTicket {
+  OwnTicket { id: ticket.id, number: ticket.number, reason, joined_at: ticket.joined_at, stage }
+}
+
+fn ticket_with_id(db: State, id: Int, now: Moment) -> (Ticket, Stage) {
+  if db.line.position_of(id) is some(position) {
+    return (db.line.tickets[position], :waiting(waiting_at(db, position, now)))
   }
+
+  if db.visits.get(id) is some(visit) { return (visit.ticket, :called(visit.call.desk)) }
+  entry = db.log.get(id) else panic("no ticket vanishes")
+  (entry.ticket, :ended(entry.outcome))
 }
 
 fn latest_ticket(db: State, customer_id: Str, now: Moment) -> (Ticket, Stage)? {

@@ -5,6 +5,7 @@ import server/private_rows { Private }
 import server/saved_state
 import server/store
 import ../share/desks { Desk }
+import ./codes { Hash }
 import ./line { Line, Ticket }
 import ./roles { Role }
 import ./rules
@@ -19,7 +20,7 @@ pub type Reason = Text
 // Who has come, and why.
 pub data Request { name: UserName, reason: Reason }
 
-// No account has this id, so only clerks can read a paper ticket's request.
+// No account has this id, so a paper ticket's request is only read by a clerk or by its code.
 pub const paper_owner = "clerks"
 
 // `is_listed` is false for a call that was saved before the State had `went_ahead`.
@@ -42,6 +43,12 @@ pub EntryIndexes is store.Indexes<Int, Entry> {
   }
 }
 
+pub data CodeIndexes { hash: store.Index<Hash> }
+
+pub CodeIndexes is store.Indexes<Int, Hash> {
+  fn add_keys(edit self, _id: Int, hash: Hash) { @hash.add_unique(hash) }
+}
+
 // A ticket moves from `line` to `visits` to `log`. Each Int key is a ticket's id.
 pub type State {
   pub names: store.Table<Text, UserName> = store.Table(),  // by user id
@@ -54,6 +61,9 @@ pub type State {
   // The number of each ticket that was called from behind one that's out, until that errand ends.
   // The key has the id of the one that's out, and then of the one that was called.
   pub went_ahead: store.Table<(Int, Int), Int> = store.Table(),
+
+  // Each paper ticket's current code. One that an earlier release issued may have none.
+  pub codes: store.Table<Int, Hash, store.InMemory, CodeIndexes> = store.Table(),
 }
 
 pub State is store.Tables
@@ -175,6 +185,16 @@ pub State is saved_state.Stored {
       rules.leaves_places_for_paper(before, after),
     )
     proved require room_left
+
+    codes_given =
+      tx.keeps_rule("every new paper ticket has a code", rules.gives_codes(before, after))
+    proved require codes_given
+
+    codes_kept = tx.keeps_rule(
+      "only a paper ticket has a code, and only a clerk replaces it",
+      rules.keeps_codes(before, after, tx),
+    )
+    proved require codes_kept
 
     // No change can break the invariants below, so nobody gets a 500 from one.
     if not tx.skips_proof {

@@ -17,7 +17,9 @@ fn sample() -> State {
 }
 
 fn issue(edit db: State, customer_id: Text?, owner: Str) {
-  db.requests.insert(db.line.join(customer_id, noon).id, request_of(owner))
+  id = db.line.join(customer_id, noon).id
+  db.requests.insert(id, request_of(owner))
+  if customer_id is none { db.codes.put(id, codes.hash_of("code {id}")) }
 }
 
 fn request_of(owner: Str) -> Private<Request> {
@@ -243,6 +245,31 @@ test "the last places are kept for paper tickets" {
   holder = each("ann", "lee")
   expect broken_from(before, noon, holder, db => issue(edit db, holder, holder))
     == "the last places are kept for paper tickets"
+}
+
+// Ticket 6 is on paper, and is last in line.
+fn with_paper() -> State {
+  var db = sample()
+  issue(edit db, none, paper_owner)
+  db
+}
+
+test "every new paper ticket has a code" {
+  without_code = broken_by("lee", db => {
+    issue(edit db, none, paper_owner)
+    db.codes.remove(6)
+  })
+
+  expect without_code == "every new paper ticket has a code"
+}
+
+test "only a paper ticket has a code, and only a clerk replaces it" {
+  (rule, hash) =
+    ("only a paper ticket has a code, and only a clerk replaces it", codes.hash_of("new"))
+  expect broken_from(with_paper(), noon, "lee", db => db.codes.put(6, hash)) is none
+  expect broken_from(with_paper(), noon, "di", db => db.codes.put(6, hash)) == rule
+  expect broken_from(with_paper(), noon, "lee", db => db.codes.put(each(1, 2, 4, 7), hash)) == rule
+  expect broken_from(with_paper(), noon, "lee", db => db.codes.remove(6)) == rule
 }
 
 test "nobody holds two tickets" {

@@ -1,10 +1,13 @@
 // Taking a ticket, and giving it up.
 import calls
-import server/backend { Staff, Tx, User }
+import client/new_token
+import server/backend { ShownOnce, Staff, Tx, User }
 import server/private_rows { Private }
+import ../share/slip { Slip }
 import ./access
 import ./account { UserName }
-import ./line
+import ./codes
+import ./line { Ticket }
 import ./state { paper_owner, Request, State }
 
 pub type Reason = state.Reason
@@ -25,7 +28,7 @@ export mutation join(user: User, edit db: State, edit tx: Tx, reason: Reason) ->
   }
 
   name = db.names.get(user.id) else panic("every account has a name")
-  issue(edit db, user.id, Request { name, reason }, tx.now)
+  issue(edit db, user.id, Request { name, reason }, tx.now).number
 }
 
 // Otherwise one person could use up the day's numbers, and fill the log, by joining and leaving.
@@ -35,18 +38,29 @@ fn has_taken_too_many(db: State, customer_id: Str, now: Moment) -> Bool {
   latest.count(entry => now - entry.ticket.joined_at < 1h) == max_per_hour
 }
 
-// For someone who has no phone or no account. Clerks step out and come back for them.
+// For someone who has no phone or no account. They look after it by its code, or ask a clerk to.
+// Returns the text of a Slip.
 export mutation issue_on_paper(
   _clerk: Staff,
   edit db: State,
   edit tx: Tx,
   name: UserName,
   reason: Reason,
-) -> Int {
-  issue(edit db, none, Request { name, reason }, tx.now)
+) -> ShownOnce {
+  ticket = issue(edit db, none, Request { name, reason }, tx.now)
+  give_code(edit db, ticket)
 }
 
-fn issue(edit db: State, customer_id: Text?, take request: Request, now: Moment) -> Int {
+fn give_code(edit db: State, ticket: Ticket) -> ShownOnce {
+  slip = Slip { number: ticket.number, code: codes.draw() }
+  hash = codes.hash_of(slip.code)
+  db.codes.put(ticket.id, hash)
+
+  // The library's own tokens are too long to type.
+  backend.show_once(new_token.any_new(slip.to_text(), hash))
+}
+
+fn issue(edit db: State, customer_id: Text?, take request: Request, now: Moment) -> Ticket {
   spec room = if customer_id is none { 500 } else { 450 }
   claim succeeds == (old db.is_open and old db.line.tickets.size < room)
 
@@ -61,7 +75,7 @@ fn issue(edit db: State, customer_id: Text?, take request: Request, now: Moment)
 
   ticket = db.line.join(customer_id, now)
   db.requests.insert(ticket.id, Private(customer_id else paper_owner, request))
-  ticket.number
+  ticket
 }
 
 export mutation leave(user: User, edit db: State, edit tx: Tx, id: Int) {

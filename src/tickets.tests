@@ -1,6 +1,7 @@
 import tasks
 import test_tabs
 import server/scenarios { TestClient, anonymous, kill, start }
+import ../share/slip { Slip }
 import ./account { joined }
 import ./main { at, play, wait_until }
 import ./overview { rows }
@@ -17,6 +18,10 @@ pub fn in_line(name: Str) -> TestClient {
   customer = joined(name)
   _ = customer.send(Server.tickets.join("Permit for {name}"))
   customer
+}
+
+pub fn on_paper(clerk: TestClient, name: Str = "Mr Ito", reason: Str = "Bus pass") -> Slip {
+  Slip.from_text(clerk.send(Server.tickets.issue_on_paper(name, reason)))
 }
 
 test "tickets are numbered in order of arrival, and nobody gets a second" {
@@ -92,12 +97,7 @@ test "the second clerk to press They're back isn't told that a late ticket kept 
     with test_tabs {
   play(() => {
     (kim, lee) = (clerk("kim"), clerk("lee"))
-    kim.send(
-      Server.errands.step_out(
-        kim.send(Server.tickets.issue_on_paper("Mr Ito", "Bus pass")),
-        at("09:01"),
-      )
-    )
+    kim.send(Server.errands.step_out(on_paper(kim).number, at("09:01")))
     _ = in_line("bo")
     wait_until("09:07")
     tab = kim.open_tab("/desk")
@@ -116,7 +116,7 @@ test "a customer can't issue a paper ticket, or act for one" {
     (kim, ann) = (clerk("kim"), joined("ann"))
     issuing = Server.tickets.issue_on_paper("Mr Ito", "Bus pass")
     expect ann.send(issuing) fails e and e.kind is :forbidden
-    expect kim.send(issuing) == 1
+    expect on_paper(kim).number == 1
     expect ann.send(Server.errands.step_out(1, at("09:30"))) fails e and e.kind is :not_found
     expect ann.send(Server.tickets.leave(1)) fails e and e.kind is :not_found
   })
@@ -125,7 +125,7 @@ test "a customer can't issue a paper ticket, or act for one" {
 const nearly_full = "The line is nearly full. Please ask a clerk for a paper ticket."
 
 fn issue_on_paper_until(kim: TestClient, last_number: Int) {
-  while kim.send(Server.tickets.issue_on_paper("Mr Ito", "Bus pass")) < last_number {}
+  while on_paper(kim).number < last_number {}
 }
 
 test "the last 50 places are for paper, and the public screen counts those that don't fit"
@@ -133,7 +133,7 @@ test "the last 50 places are for paper, and the public screen counts those that 
   set_time_limit(120s)
   play(() => {
     (kim, ann, bo) = (clerk("kim"), joined("ann"), joined("bo"))
-    (joining, on_paper) =
+    (joining, issuing) =
       (Server.tickets.join("Pay a fine"), Server.tickets.issue_on_paper("Mr Ito", "Bus pass"))
     issue_on_paper_until(kim, 449)
     expect ann.send(joining) == 450
@@ -144,9 +144,9 @@ test "the last 50 places are for paper, and the public screen counts those that 
     phone.close()
     expect ann.send(joining) fails e and e.message == "You already have ticket 450."
 
-    for number in 451..=500 { expect kim.send(on_paper) == number }
+    for number in 451..=500 { expect on_paper(kim).number == number }
     full = "The line is full. Please try again in a while."
-    expect kim.send(on_paper) fails e and e.message == full
+    expect kim.send(issuing) fails e and e.message == full
     expect bo.send(joining) fails e and e.message == full
     screen = test_tabs.open_tab("/screen")
     expect screen.is_visible("+485 more")

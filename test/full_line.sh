@@ -23,12 +23,14 @@ expect() { [ "$1" = "$2" ] || { echo "expected $2, but got $1" >&2; exit 1; }; }
 start
 call account/sign_in '{"email":"admin@example.com","password":"a-long-password"}' >/dev/null
 for number in $(seq 500); do
-  expect "$(call tickets/issue_on_paper '{"name":"Mr Ito","reason":"Bus pass"}')" "$number"
+  slip=$(call tickets/issue_on_paper '{"name":"Mr Ito","reason":"Bus pass"}' | tr -d '"')
+  expect "${slip% *}" "$number"
 done
 
 kill -9 "$server"
 wait
 start
+call standing/by_code "{\"code\":\"${slip#* }\"}" | grep -q '"number":500,"reason":"Bus pass"'
 for id in $(seq 500); do
   expect "$(call desk/call_next '{"desk":1}')" "$id"
   call desk/finish "{\"id\":$id}" >/dev/null

@@ -2,12 +2,13 @@
 import icons { Icon }
 import widgets/dialog
 import widgets/toasts
+import ../../share/slip { Slip }
 import ../../src/errands
 import ../../src/overview { Customer }
 import ../../src/tickets
 import ./errand_form { ErrandForm }
 import ./layout { Field }
-import ./stubs { Stub }
+import ./printed_slip { PrintedSlip }
 import ./wording
 
 pub view PaperTicketButton() {
@@ -18,20 +19,21 @@ pub view PaperTicketButton() {
 }
 
 view PaperTicketDialog(on.close) {
-  var issued: Int? = none
+  var issued: Slip? = none
 
   <dialog.Dialog aria-label="New paper ticket" class="paper" on.close={on.close()}>
-    if @issued is some(number) {
-      <div class="stack issued">
-        <h2>"Give them ticket {number}"</h2>
-        <p aria-hidden="true"><Stub number={number}/></p>
-        <button class="primary big" autofocus on.click={on.close()}>"Done"</button>
-      </div>
+    if @issued is some(slip) {
+      <PrintedSlip slip={slip} heading="Give them ticket {slip.number}" on.done={on.close()}/>
     } else {
-      <form data-never-store="" on.submit={@issued = await Server.tickets.issue_on_paper(form)}>
+      <form
+        data-never-store=""
+        on.submit={@issued = Slip.from_text(await Server.tickets.issue_on_paper(form))}
+      >
         <hgroup>
           <h2>"New paper ticket"</h2>
-          <p>"For someone without a phone. They tell a clerk when they step out and come back."</p>
+          <p>
+            "For someone without an account. They step out and come back by its code, or by telling a clerk."
+          </p>
         </hgroup>
         <Field label="Their name" name="name" required autocomplete="off"/>
         <Field label="What they need" name="reason" required autocomplete="off"/>
