@@ -6,7 +6,7 @@ import server/private_rows
 import ./codes
 import ./line { Ticket }
 import ./roles { Role }
-import ./state { paper_owner, Request, State }
+import ./state { paper_owner, Request, State, Visit }
 
 fn is_clerk(user: User) -> Bool { user.role >= Role.clerk.rank() }
 
@@ -81,10 +81,38 @@ pub fn held_position(db: State, user: User, id: Int) -> Size {
   }
 
   if db.visits.get(id) is some(visit) and visit.ticket.customer_id == user.id {
-    fail calls.invalid("You've just been called to desk {visit.call.desk}.")
+    fail just_called(visit)
   }
 
-  fail calls.not_found("That ticket is no longer in the line.")
+  fail no_longer_in_line()
+}
+
+pub spec fn holds_by_code(db: State, code: Str, ticket: Ticket, now: Moment) -> Bool {
+  ticket.customer_id is none and opens(db, code, ticket.id, now)
+}
+
+// Like `held_position`, for whoever has a paper ticket's code.
+pub fn position_by_code(edit db: State, code: Str, now: Moment) -> Size {
+  claim if succeeds {
+    db.line.tickets.get(result) is some(held) and holds_by_code(db, code, held, now)
+  }
+
+  id = opened_by(db, code, now)
+  if db.line.position_of(id) is some(position) and db.line.tickets[position].customer_id is none {
+    db.presented.add(code)
+    return position
+  }
+
+  if db.visits.get(id) is some(visit) { fail just_called(visit) }
+  fail no_longer_in_line()
+}
+
+fn just_called(visit: Visit) -> calls.CallError {
+  calls.invalid("You've just been called to desk {visit.call.desk}.")
+}
+
+fn no_longer_in_line() -> calls.CallError {
+  calls.not_found("That ticket is no longer in the line.")
 }
 
 pub spec fn has_ticket(db: State, customer_id: Str) -> Bool {

@@ -20,8 +20,13 @@ test "each route keeps users apart" with scenarios {
     :shared("/_calls/account/join"),
     :shared("/_calls/board/*"),
     :shared("/_calls/reset/*"),
-    :shared("/_calls/tickets/join"),                         // Everyone joins the same line.
-    :shared_input("POST /_calls/standing/by_code", "code"),  // It works for whoever has it.
+    :shared("/_calls/tickets/join"),  // Everyone joins the same line.
+
+    // A code works for whoever has it.
+    :shared_input("POST /_calls/standing/by_code", "code"),
+    :shared_input("POST /_calls/errands/step_out_by_code", "code"),
+    :shared_input("POST /_calls/errands/come_back_by_code", "code"),
+    :shared_input("POST /_calls/tickets/leave_by_code", "code"),
   ])
 }
 
@@ -58,7 +63,11 @@ fn set_up_users(name: Str) -> Customer {
   expect signed_out.post("/_calls/sign_out", "").status() == 204
   ((colleague, _), (leaver, leaver_id)) =
     (invited("clerk-{name}", :clerk), invited("left-{name}", :clerk))
-  _ = user.send(Server.standing.by_code(on_paper(colleague).code))
+  code = on_paper(colleague).code
+  _ = user.send(Server.standing.by_code(code))
+  user.send(Server.errands.step_out_by_code(code, at("10:30")))
+  _ = user.send(Server.errands.come_back_by_code(code))
+  user.send(Server.tickets.leave_by_code(on_paper(colleague).code))
   id = user.send(Server.tickets.join("Permit for {name}"))
   user.send(Server.errands.step_out(id, at("10:30")))
   _ = desk.serve_next(colleague)

@@ -2,6 +2,7 @@
 // saved, so nothing can show a code a second time.
 import clock { random_id }
 import sha256
+import server/store
 
 // These leave out 0, O, 1, I and L, which are mistaken for each other.
 const symbols = "23456789ABCDEFGHJKMNPQRSTUVWXYZ"
@@ -31,4 +32,17 @@ pub fn hash_of(typed: Str) -> Hash {
 // A phone's keyboard may turn a hyphen into a dash, and pasted text may have a no-break space.
 fn is_separator(c: Char) -> Bool {
   c.is_space() or c is '-' | '\u{a0}' | '\u{2010}'..='\u{2015}'
+}
+
+// How a change shows the State's rules that it was given a code. Only this file can put a hash
+// here, and only from the code itself, so a saved hash won't do.
+pub type Presented { pub readonly count: Int = 0, pub readonly latest: Hash? = none }
+
+pub Presented is store.Row
+
+pub fn Presented.new() -> Presented { Presented {} }
+
+pub fn Presented.add(edit self, code: Str) {
+  @count += 1
+  @latest = hash_of(code)
 }

@@ -1,13 +1,18 @@
 import calls { Seen }
+import tasks
 import test_tabs { BrowserTab, css }
-import server/scenarios { anonymous, checkpoint, kill, start }
+import server/scenarios { TestClient, anonymous, checkpoint, kill, start }
 import ../share/slip { Slip }
+import ./board
 import ./desk
+import ./errands
+import ./history
 import ./hours
-import ./main { play, wait_until }
+import ./main { at, play, wait_until }
+import ./overview
 import ./people { clerk }
 import ./standing
-import ./tickets { on_paper }
+import ./tickets { in_line, on_paper }
 
 with scenarios
 
@@ -96,5 +101,97 @@ test "a code works for four hours after its ticket ends, and never for the next 
     wait_until("13:11")
     expect phone.send(Server.standing.by_code(first.code)) fails e and e.message == unknown
     expect phone.send(Server.standing.by_code(second.code)).reason == "Pay a fine"
+  })
+}
+
+pub fn numbers_in_line() -> List<Int> {
+  anonymous().send(Server.board.numbers()).places.map(place => place.number)
+}
+
+// Everything that can be done with a code is refused.
+pub fn expect_unknown(client: TestClient, code: Str) {
+  for reply in [
+    client.post_call(Server.standing.by_code(code)),
+    client.post_call(Server.errands.step_out_by_code(code, at("09:30"))),
+    client.post_call(Server.errands.come_back_by_code(code)),
+    client.post_call(Server.tickets.leave_by_code(code)),
+  ] {
+    expect reply.status() == 404 and reply.text_at("message") == unknown
+  }
+}
+
+test "a code reads and changes its own ticket alone, whoever is signed in" {
+  play(() => {
+    (kim, phone) = (clerk("kim"), anonymous())
+    (first, _, cy) = (on_paper(kim), on_paper(kim, "Ms Roy", "Appeal"), in_line("cy"))
+    kim.send(Server.errands.step_out(2, at("10:47")))
+    before = kim.send(Server.overview.current()).line[1..].map(queued => copy queued)
+    for id in [2, 3] {
+      for path in [
+        "standing/mine", "standing/by_code", "overview/current", "errands/step_out",
+        "errands/come_back", "errands/step_out_by_code", "errands/come_back_by_code",
+        "tickets/leave",
+      ] {
+        (code, back_at) = ("\"code\":\"{first.code}\"", `"back_at":"2027-03-01T09:30:00Z"`)
+        for fields in [code, "{code},{back_at}", "{code},\"id\":{id}", "\"id\":{id},{back_at}"] {
+          reply = phone.post("/_calls/{path}", "\{{fields}}")
+          expect not ["Ms Roy", "Appeal", "10:47", "for cy"].any(secret => reply.contains(secret))
+        }
+      }
+    }
+
+    cy.send(Server.tickets.leave_by_code(first.code))
+    expect kim.send(Server.overview.current()).line == before and numbers_in_line() == [2, 3]
+    logged = kim.send(Server.history.of_day(at("00:00"), at("23:59")))
+    expect logged.map(it => (it.customer.number, it.outcome)) == [(1, :left)]
+    expect phone.send(Server.tickets.leave_by_code(first.code)) fails e
+      and e.message == "That ticket is no longer in the line."
+  })
+}
+
+test "wrong codes do nothing, even for a clerk, and lock nobody out" {
+  play(() => {
+    (kim, phone) = (clerk("kim"), anonymous())
+    slip = on_paper(kim)
+    for _ in 0..100 { expect_unknown(phone, draw()) }
+    for odd in ["", "1", slip.code[..5], slip.code.repeat(5_000)] { expect_unknown(kim, odd) }
+    phone.send(Server.errands.step_out_by_code(slip.code, at("09:30")))
+    expect phone.send(Server.standing.by_code(slip.code)).number == 1
+  })
+}
+
+test "an errand by code has the same rules, and a clerk can still look after the ticket" {
+  play(() => {
+    (kim, phone) = (clerk("kim"), anonymous())
+    (code, _, _) = (on_paper(kim).code, in_line("bo"), in_line("cy"))
+    for (back_at, refusal) in [(at("08:59"), "already passed"), (at("11:05"), "two hours")] {
+      expect phone.send(Server.errands.step_out_by_code(code, back_at)) fails e
+        and e.message.contains(refusal)
+    }
+
+    kim.send(Server.errands.step_out(1, at("09:05")))
+    expect phone.send(Server.errands.step_out_by_code(code, at("09:30"))) fails e
+      and e.message.contains("can't be changed")
+    wait_until("09:10")
+    expect phone.send(Server.errands.come_back_by_code(code)) == 1
+    phone.send(Server.errands.step_out_by_code(code, at("09:30")))
+    expect kim.send(Server.errands.come_back(1)) == 0 and numbers_in_line() == [2, 1, 3]
+  })
+}
+
+test "someone who steps out by code just as they're called is either out or called" {
+  play(() => {
+    kim = clerk("kim")
+    code = on_paper(kim).code
+    simulate(only: [], () => {
+      replies = tasks.map_index(2, i => if i == 0 {
+        anonymous().post_call(Server.errands.step_out_by_code(code, at("09:30")))
+      } else {
+        kim.post_call(Server.desk.call_next(4))
+      })
+
+      expect replies.count(reply => reply.status() == 200) == 1
+      expect replies[0].status() == 200 or replies[0].contains("just been called to desk 4")
+    })
   })
 }

@@ -20,31 +20,61 @@ export mutation step_out(user: User, edit db: State, edit tx: Tx, id: Int, back_
   // moves, and nobody else's ticket changes.
   claim if succeeds {
     db.line.tickets.size == was.size and every i, ticket in db.line.tickets {
-      if was[i].id == id {
-        ticket.errand is some(errand)
-          and ticket == Ticket { ..was[i], errand }
-          and 0s <= errand.back_at - back_at < 1m
-          and errand.back_at.ms() % 60_000 == 0
+      if was[i].id == id { is_out_until(back_at, was[i], ticket) } else { ticket == was[i] }
+    }
+  }
+
+  start_errand(edit db, access.held_position(db, user, id), back_at, tx.now)
+}
+
+export mutation step_out_by_code(
+  edit db: State,
+  edit tx: Tx,
+  code: Text,
+  back_at: Moment,
+) by anyone {
+  spec was = old db.line.tickets
+
+  // The same holds as above.
+  claim succeeds
+    == (0s < back_at - tx.now <= 2h and any ticket in was {
+      access.holds_by_code(old db, code, ticket, tx.now) and ticket.errand is none
+    })
+
+  claim if succeeds {
+    db.line.tickets.size == was.size and every i, ticket in db.line.tickets {
+      if access.holds_by_code(old db, code, was[i], tx.now) {
+        is_out_until(back_at, was[i], ticket)
       } else {
         ticket == was[i]
       }
     }
   }
 
-  position = access.held_position(db, user, id)
+  position = access.position_by_code(edit db, code, tx.now)
+  start_errand(edit db, position, back_at, tx.now)
+}
 
+spec fn is_out_until(back_at: Moment, was: Ticket, ticket: Ticket) -> Bool {
+  ticket.errand is some(errand)
+    and ticket == Ticket { ..was, errand }
+    and 0s <= errand.back_at - back_at < 1m
+    and errand.back_at.ms() % 60_000 == 0
+}
+
+fn start_errand(edit db: State, position: Size, back_at: Moment, now: Moment) {
   // If a return time could be put off, nobody would ever be late.
   if not db.line.tickets[position].is_here() {
     fail calls.invalid("This ticket has already stepped out, and its return time can't be changed.")
   }
 
-  if back_at <= tx.now { fail calls.invalid("That time has already passed.") }
-  if back_at > tx.now + longest_errand {
+  if back_at <= now { fail calls.invalid("That time has already passed.") }
+  if back_at > now + longest_errand {
     fail calls.invalid("Choose a time within the next two hours.")
   }
 
   // Screens show whole minutes, so nobody is due before the time that they're shown.
-  db.line.step_out(position, Errand { left_at: tx.now, back_at: back_at.round_up(1m) })
+  db.line.step_out(position, Errand { left_at: now, back_at: back_at.round_up(1m) })
 }
 
 // Returns how many places were lost, or none for someone who was already here.
@@ -55,18 +85,39 @@ export mutation come_back(user: User, edit db: State, edit tx: Tx, id: Int) -> I
   claim succeeds == any ticket in was { ticket.id == id and access.holds(user, ticket) }
   claim if succeeds {
     every i in 0..was.size {
-      if was[i].id == id {
-        (result is none) == (was[i].errand is none)
-          and db.line.tickets.get(i + (result else 0)) is some(ticket)
-          and ticket.id == id
-          and ticket.errand is none
-      }
+      if was[i].id == id { is_back(was[i], i, result, db) }
     }
   }
 
-  position = access.held_position(db, user, id)
+  end_errand(edit db, access.held_position(db, user, id), tx.now)
+}
+
+export mutation come_back_by_code(edit db: State, edit tx: Tx, code: Text) -> Int? by anyone {
+  spec was = old db.line.tickets
+
+  // The same holds as above.
+  claim succeeds == any ticket in was { access.holds_by_code(old db, code, ticket, tx.now) }
+  claim if succeeds {
+    every i in 0..was.size {
+      if access.holds_by_code(old db, code, was[i], tx.now) { is_back(was[i], i, result, db) }
+    }
+  }
+
+  position = access.position_by_code(edit db, code, tx.now)
+  end_errand(edit db, position, tx.now)
+}
+
+spec fn is_back(was: Ticket, from: Int, places_lost: Int?, db: State) -> Bool {
+  (places_lost is none) == (was.errand is none)
+    and db.line.tickets.get(from + (places_lost else 0)) is some(ticket)
+    and ticket.id == was.id
+    and ticket.errand is none
+}
+
+fn end_errand(edit db: State, position: Size, now: Moment) -> Int? {
   if db.line.tickets[position].is_here() { return none }
-  places_lost = db.line.come_back(position, tx.now)
+  id = db.line.tickets[position].id
+  places_lost = db.line.come_back(position, now)
   db.forget_who_went_ahead(id)
   places_lost
 }

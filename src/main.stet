@@ -42,9 +42,9 @@ claim never uses standing.by_code except [standing.add_routes]
 claim never uses access.request except [routes.add_reason_readers]
 claim never uses access.request_by_code except [routes.add_reason_readers]
 
-// Nothing starts or ends an errand but these two mutations, whose claims say what they save.
-claim never uses line.Line.step_out except [errands.step_out]
-claim never uses line.Line.come_back except [errands.come_back]
+// Nothing starts or ends an errand but these mutations, whose claims say what they save.
+claim never uses line.Line.step_out except [errands.step_out, errands.step_out_by_code]
+claim never uses line.Line.come_back except [errands.come_back, errands.come_back_by_code]
 
 // Nothing disables an account but this mutation, whose claim says when it may.
 claim never uses members.disable except [people.set_disabled]

@@ -81,15 +81,23 @@ pub fn keeps_hours(before: State, after: State, tx: Tx) -> Bool {
   is_clerk(tx) or after.is_open == before.is_open
 }
 
-// Clerks hold the paper tickets, and may also take anyone's out of the line.
+// A paper ticket is held by the clerks and by whoever has its code. Clerks may also take anyone's
+// out of the line.
 pub fn is_by_holder(before: State, after: State, tx: Tx) -> Bool {
   (was, now) = (before.line.tickets, after.line.tickets)
-  now.all(ticket => holds(tx, ticket) or was.has(ticket))
-    and (is_clerk(tx) or was.all(ticket => holds(tx, ticket) or now.has(ticket)))
+  now.all(ticket => holds(before, after, tx, ticket) or was.has(ticket))
+    and (is_clerk(tx) or was.all(ticket => holds(before, after, tx, ticket) or now.has(ticket)))
 }
 
-fn holds(tx: Tx, ticket: Ticket) -> Bool {
-  if ticket.customer_id is some(customer_id) { customer_id == tx.user_id } else { is_clerk(tx) }
+fn holds(before: State, after: State, tx: Tx, ticket: Ticket) -> Bool {
+  if ticket.customer_id is some(customer_id) { return customer_id == tx.user_id }
+  is_clerk(tx) or presents_code(before, after, ticket.id)
+}
+
+fn presents_code(before: State, after: State, id: Int) -> Bool {
+  after.presented.count > before.presented.count
+    and before.codes.get(id) is some(hash)
+    and after.presented.latest == hash
 }
 
 // Until the day is ended, someone else can take your ticket out of the line only by calling you, or
@@ -100,7 +108,7 @@ pub fn drops_nobody(before: State, after: State, tx: Tx) -> Bool {
   before.line.tickets.all(ticket => {
     after.line.has(ticket.id)
       or after.visits.has(ticket.id)
-      or holds(tx, ticket)
+      or holds(before, after, tx, ticket)
       or minutes_late(ticket, tx.now) >= 30
   })
 }

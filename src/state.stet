@@ -5,7 +5,7 @@ import server/private_rows { Private }
 import server/saved_state
 import server/store
 import ../share/desks { Desk }
-import ./codes { Hash }
+import ./codes { Hash, Presented }
 import ./line { Line, Ticket }
 import ./roles { Role }
 import ./rules
@@ -64,6 +64,7 @@ pub type State {
 
   // Each paper ticket's current code. One that an earlier release issued may have none.
   pub codes: store.Table<Int, Hash, store.InMemory, CodeIndexes> = store.Table(),
+  pub presented: Presented = Presented(),
 }
 
 pub State is store.Tables

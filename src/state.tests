@@ -272,6 +272,29 @@ test "only a paper ticket has a code, and only a clerk replaces it" {
   expect broken_from(with_paper(), noon, "lee", db => db.codes.remove(6)) == rule
 }
 
+test "only its own code, given in that very change, lets a stranger change a paper ticket" {
+  (errand, rule) =
+    (Errand { left_at: noon, back_at: noon + 1h }, "only its holder changes a waiting ticket")
+  (user_id, is_leaving) = (each("", "ann"), each(false, true))
+  var before = with_paper()
+  issue(edit before, none, paper_owner)
+  before.presented.add("code 6")
+
+  // Ticket 6 is at position 3, between Ed's and ticket 7.
+  (code, position, expected): (Text?, Size, Text?) =
+    each(("code 6", 3, none), (none, 3, rule), ("code 7", 3, rule), ("code 6", 2, rule))
+  broken = broken_from(before, noon, user_id, db => {
+    if code is some(given) { db.presented.add(given) }
+    if is_leaving {
+      db.end_in_line(position, :left, noon)
+    } else {
+      db.line.step_out(position, errand)
+    }
+  })
+
+  expect broken == expected
+}
+
 test "nobody holds two tickets" {
   expect broken_by("ann", db => issue(edit db, "ann", "ann")) is none
   holder = each("bo", "cy")

@@ -81,3 +81,8 @@ fn issue(edit db: State, customer_id: Text?, take request: Request, now: Moment)
 export mutation leave(user: User, edit db: State, edit tx: Tx, id: Int) {
   db.end_in_line(access.held_position(db, user, id), :left, tx.now)
 }
+
+export mutation leave_by_code(edit db: State, edit tx: Tx, code: Text) by anyone {
+  position = access.position_by_code(edit db, code, tx.now)
+  db.end_in_line(position, :left, tx.now)
+}
