@@ -1,17 +1,18 @@
 import calls { Seen }
 import tasks
-import test_tabs { BrowserTab, css }
-import server/scenarios { TestClient, anonymous, checkpoint, kill, start }
+import test_tabs { BrowserTab, css, open_tab }
+import server/scenarios { TestClient, anonymous, checkpoint, kill, start, wait }
 import ../share/slip { Slip }
-import ./board
+import ./account { signed_in }
+import ./board { stubs }
 import ./desk
 import ./errands
 import ./history
 import ./hours
 import ./main { at, play, wait_until }
-import ./overview
-import ./people { clerk }
-import ./standing
+import ./overview { rows }
+import ./people { clerk, invited }
+import ./standing { news }
 import ./tickets { in_line, on_paper }
 
 with scenarios
@@ -193,5 +194,122 @@ test "someone who steps out by code just as they're called is either out or call
       expect replies.count(reply => reply.status() == 200) == 1
       expect replies[0].status() == 200 or replies[0].contains("just been called to desk 4")
     })
+  })
+}
+
+// ## Through the page
+
+pub fn enter_code(tab: BrowserTab, code: Str) {
+  tab.type("Ticket code", code)
+  tab.click("Open my ticket")
+}
+
+fn phone_with(code: Str) -> BrowserTab {
+  phone = open_tab("/code", browser: "phone")
+  enter_code(phone, code)
+  phone
+}
+
+test "a phone with no account follows a paper ticket, from its code to the desk" with test_tabs {
+  set_time_limit(120s)
+  play(() => {
+    (kim, lee, since) = (clerk("kim"), clerk("lee"), checkpoint())
+    (slip, _, _) = (on_paper(kim, reason: "Renew a permit"), in_line("bo"), in_line("cy"))
+    phone = open_tab("/", browser: "phone")
+    phone.click("I have a ticket code")
+    expect phone.address() == "/code"
+    enter_code(phone, draw())
+    expect phone.is_visible(unknown)
+    enter_code(phone, slip.code.lower_ascii().replace("-", " "))
+    expect phone.texts(css("h1")) == ["Your ticket 1"] and phone.is_visible("Renew a permit")
+
+    phone.click("10 min")
+    phone.click("Step out until 9:10 AM")
+    desk_tab = kim.open_tab("/desk")
+    expect rows(desk_tab)[0] == "1 (out) Mr Ito Renew a permit 9:00 AM Back by 9:10 AM"
+    expect desk.serve_next(kim) == 2
+    wait(2s)
+    expect stubs(phone, "Went ahead") == ["2"]
+
+    shown = phone.texts(css("main"))
+    kill()
+    start([])
+    phone.reload()
+    expect phone.texts(css("main")) == shown
+
+    for tab in [desk_tab, kim.open_tab("/log"), open_tab("/screen")] {
+      expect not tab.received_text().replace("-", "").contains(slip.code.replace("-", ""))
+      tab.close()
+    }
+
+    wait_until("09:15")
+    phone.click("I'm back")
+    expect numbers_in_line() == [3, 1]
+    expect [kim.send(Server.desk.call_next(1)), lee.send(Server.desk.call_next(2))] == [3, 1]
+    wait(2s)
+    expect news(phone)[0] == "Go to desk 2"
+
+    phone.click("Forget this ticket")
+    phone.reload()
+    expect phone.is_visible("Ticket code") and not phone.is_visible("Renew a permit")
+    for half in slip.code.split('-') {
+      expect not since.was_logged(half) and not since.was_logged(half.lower_ascii())
+    }
+  })
+}
+
+test "a phone is told how its ticket ended, and forgets the code once that has expired"
+    with test_tabs {
+  play(() => {
+    phone = phone_with(on_paper(clerk("kim")).code)
+    phone.click("Leave the line")
+    phone.click("Give it up")
+    expect phone.is_visible("Ticket 1: You've left the line.")
+    phone.close()
+    wait_until("12:59")
+    later = open_tab("/code", browser: "phone")
+    expect later.is_visible("Ticket 1: You've left the line.")
+    wait_until("13:01")
+    expect later.is_visible(unknown) and later.is_visible("Ticket code")
+    later.reload()
+    expect not later.is_visible(unknown) and later.is_visible("Ticket code")
+  })
+}
+
+test "a phone that has no signal keeps its code, and is still told to head back" with test_tabs {
+  play(() => {
+    phone = phone_with(on_paper(clerk("kim")).code)
+    phone.set_allowed(:notifications, true)
+    phone.click("Alert me")
+    phone.click("10 min")
+    phone.click("Step out until 9:10 AM")
+    phone.set_network(:offline)
+    wait(6m + 30s)
+    expect phone.browser_messages() == ["Time to head back. You're due at 9:10 AM."]
+    phone.set_network(:ok)
+    wait(10s)
+    phone.click("I'm back")
+    expect news(phone)[0] == "You're next"
+  })
+}
+
+test "having a ticket of your own, or losing your session, makes no difference to a code"
+    with test_tabs {
+  play(() => {
+    (slip, (ann, ann_id)) = (on_paper(clerk("kim")), invited("ann"))
+    _ = ann.send(Server.tickets.join("Pay a fine"))
+    tab = ann.open_tab("/code")
+    enter_code(tab, slip.code)
+    expect tab.texts(css("h1")) == ["Your ticket 1"]
+    if each(false, true) {
+      signed_in("admin").send(Server.people.set_disabled(ann_id, true))
+      wait(each(0s, 40s))
+    }
+
+    tab.click("Leave the line")
+    tab.click("Give it up")
+    expect tab.is_visible("Ticket 1: You've left the line.") and numbers_in_line() == [2]
+    tab.reload()
+    expect tab.is_visible("Ticket 1: You've left the line.")
   })
 }

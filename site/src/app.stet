@@ -5,6 +5,7 @@ import site
 import ./layout { Layout }
 import ./account_screen
 import ./board_screen
+import ./code_screen
 import ./desk_screen
 import ./log_screen
 import ./people_screen

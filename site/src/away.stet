@@ -4,17 +4,17 @@ import locale
 import widgets/toasts
 import ../../share/forecast { Place }
 import ../../share/lateness
-import ../../src/errands
 import ../../src/standing { Away, OwnTicket, Waiting }
 import ./alerts { AlertSwitch }
+import ./holding { Hold }
 import ./stubs { Stubs }
 import ./ticket_card { TicketCard }
 import ./waiting { Ahead, ClosingWarning, LeaveButton, WhoMayGoAhead }
 import ./wording
 
-pub view WaitingAway(ticket: OwnTicket, waiting: Waiting, away: Away) {
+pub view WaitingAway(ticket: OwnTicket, hold: Hold, waiting: Waiting, away: Away) {
   fn come_back() {
-    places_lost = await Server.errands.come_back(ticket.id)
+    places_lost = await holding.come_back(hold, ticket.id)
     if places_lost == 0 {
       toasts.show("Welcome back. You've kept your place.", kind: :success)
     }
@@ -44,7 +44,7 @@ pub view WaitingAway(ticket: OwnTicket, waiting: Waiting, away: Away) {
         <h2>"Until you're back"</h2>
         <WhoMayGoAhead waiting={waiting} back_at={away.back_at}/>
       </div>
-      <LeaveButton ticket={ticket}/>
+      <LeaveButton ticket={ticket} hold={hold}/>
     </div>
   </div>
 }

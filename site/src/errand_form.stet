@@ -3,7 +3,7 @@ import icons { Icon }
 import locale
 import time { TimeOfDay }
 import ../../share/lateness
-import ../../src/errands
+import ./holding { Hold }
 import ./wording
 
 const usual_lengths = [10m, 20m, 30m, 1h]
@@ -12,7 +12,7 @@ const usual_lengths = [10m, 20m, 30m, 1h]
 type Choice = after(Duration) | by(Moment)
 
 // `minute` is the server's time. `preview` is drawn for the return time that's chosen.
-pub view ErrandForm(ticket_id: Int, minute: Moment, preview: view(Moment), on.done) {
+pub view ErrandForm(ticket_id: Int, hold: Hold, minute: Moment, preview: view(Moment), on.done) {
   var choice = Choice.after(20m)
   live back_at = match @choice {
     :after(length) => minute + length
@@ -22,7 +22,7 @@ pub view ErrandForm(ticket_id: Int, minute: Moment, preview: view(Moment), on.do
   <form
     data-never-store=""
     on.submit={
-      await Server.errands.step_out(ticket_id, @back_at)
+      await holding.step_out(hold, ticket_id, @back_at)
       on.done()
     }
   >

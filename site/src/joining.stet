@@ -19,11 +19,7 @@ pub view Joining(last: OwnTicket?) {
   live numbers = Server.board.numbers()
 
   <div class="stack joining">
-    if last is some(ticket) and ticket.stage is :ended(outcome) {
-      <p class="alert" class.warning={outcome is :no_show} role="status">
-        "Ticket {ticket.number}: {farewell(outcome)}"
-      </p>
-    }
+    if last is some(ticket) { <Farewell ticket={ticket}/> }
     if @numbers is some(numbers) and numbers.is_open {
       <hgroup>
         <h1>"Join the line"</h1>
@@ -38,6 +34,13 @@ pub view Joining(last: OwnTicket?) {
       </hgroup>
     }
   </div>
+}
+
+pub view Farewell(ticket: OwnTicket) {
+  :ended(outcome) = ticket.stage else return
+  <p class="alert" class.warning={outcome is :no_show} role="status">
+    "Ticket {ticket.number}: {farewell(outcome)}"
+  </p>
 }
 
 view LineNow(places: List<Place>) {

@@ -2,13 +2,9 @@
 import router
 import ../../src/account
 import ../../src/standing { OwnTicket }
-import ./alerts { Alerts }
-import ./away { WaitingAway }
 import ./joining { Joining }
 import ./layout { Shell }
-import ./ticket_card { TicketCard }
-import ./ticket_clock { ticket_clock }
-import ./waiting { WaitingHere }
+import ./live_ticket { LiveTicket }
 
 // A clerk who signs in is taken to their desk.
 view Home() at "/" in Shell {
@@ -31,22 +27,11 @@ view TicketScreen() at "/ticket" in Shell {
 }
 
 view MyTicket(mine: OwnTicket?) {
-  live clock = ticket_clock(mine)
-
-  if @clock.ticket is some(ticket) { <Alerts ticket={ticket}/> }
   <main class="flow customer">
-    if @clock.ticket is some(ticket) and ticket.stage is :waiting(waiting) {
-      if waiting.away is some(away) {
-        <WaitingAway ticket={ticket} waiting={waiting} away={away}/>
-      } else {
-        <WaitingHere ticket={ticket} waiting={waiting}/>
-      }
-    } else if @clock.ticket is some(ticket) and ticket.stage is :called(desk) {
-      <TicketCard ticket={ticket} look={:called} headline="Go to desk {desk}">
-        "It's your turn."
-      </TicketCard>
+    if mine is some(ticket) and ticket.stage is not :ended(_) {
+      <LiveTicket heard={ticket} hold={:account}/>
     } else {
-      <Joining last={@clock.ticket}/>
+      <Joining last={mine}/>
     }
   </main>
 }

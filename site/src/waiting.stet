@@ -2,14 +2,14 @@
 import widgets/dialog
 import ../../share/forecast
 import ../../src/standing { OwnTicket, Waiting }
-import ../../src/tickets
 import ./alerts { AlertSwitch }
 import ./errand_form { ErrandForm }
+import ./holding { Hold }
 import ./stubs { Stubs }
 import ./ticket_card { TicketCard }
 import ./wording
 
-pub view WaitingHere(ticket: OwnTicket, waiting: Waiting) {
+pub view WaitingHere(ticket: OwnTicket, hold: Hold, waiting: Waiting) {
   live out_count = waiting.ahead.count(place => not place.is_here)
   live is_next = @out_count == waiting.ahead.size
   live headline: Text = if @is_next { "You're next" } else { "{waiting.ahead.size} ahead of you" }
@@ -37,11 +37,11 @@ pub view WaitingHere(ticket: OwnTicket, waiting: Waiting) {
       <Ahead waiting={waiting}/>
       <div class="card stack">
         <h2>"Got an errand?"</h2>
-        <ErrandForm ticket_id={ticket.id} minute={waiting.minute}>
+        <ErrandForm ticket_id={ticket.id} hold={hold} minute={waiting.minute}>
           view preview(back_at) { <WhoMayGoAhead waiting={waiting} back_at={back_at}/> }
         </ErrandForm>
       </div>
-      <LeaveButton ticket={ticket}/>
+      <LeaveButton ticket={ticket} hold={hold}/>
     </div>
   </div>
 }
@@ -89,7 +89,7 @@ pub view WhoMayGoAhead(waiting: Waiting, back_at: Moment) {
   </div>
 }
 
-pub view LeaveButton(ticket: OwnTicket) {
+pub view LeaveButton(ticket: OwnTicket, hold: Hold) {
   fn leave() {
     id = ticket.id
     is_sure = await dialog.confirm(
@@ -100,7 +100,7 @@ pub view LeaveButton(ticket: OwnTicket) {
       is_destructive: true,
     )
 
-    if is_sure { await Server.tickets.leave(id) }
+    if is_sure { await holding.leave(hold, id) }
   }
 
   <div><button class="link" on.click={await leave()}>"Leave the line"</button></div>

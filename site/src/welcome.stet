@@ -15,6 +15,7 @@ pub view Welcome() {
         <li><Icon name={icons.footprints}/>"Got an errand? Say when you'll be back."</li>
         <li><Icon name={icons.clock}/>"Return on time, and your place is still yours."</li>
       </ul>
+      <a class="button" href="/code"><Icon name={icons.key_round}/>"I have a ticket code"</a>
       <a href="/screen">"See which numbers are being served"</a>
     </div>
     <SignInForm/>

@@ -1,0 +1,26 @@
+// A ticket that's in the line or at a desk, as its holder sees it.
+import ../../src/standing { OwnTicket }
+import ./alerts { Alerts }
+import ./away { WaitingAway }
+import ./holding { Hold }
+import ./ticket_card { TicketCard }
+import ./ticket_clock { ticket_clock }
+import ./waiting { WaitingHere }
+
+pub view LiveTicket(heard: OwnTicket, hold: Hold) {
+  live clock = ticket_clock(heard)
+
+  ticket = @clock.ticket else return
+  <Alerts ticket={ticket}/>
+  if ticket.stage is :waiting(waiting) {
+    if waiting.away is some(away) {
+      <WaitingAway ticket={ticket} hold={hold} waiting={waiting} away={away}/>
+    } else {
+      <WaitingHere ticket={ticket} hold={hold} waiting={waiting}/>
+    }
+  } else if ticket.stage is :called(desk) {
+    <TicketCard ticket={ticket} look={:called} headline="Go to desk {desk}">
+      "It's your turn."
+    </TicketCard>
+  }
+}
