@@ -68,6 +68,7 @@ fn set_up_users(name: Str) -> Customer {
   user.send(Server.errands.step_out_by_code(code, at("10:30")))
   _ = user.send(Server.errands.come_back_by_code(code))
   user.send(Server.tickets.leave_by_code(on_paper(colleague).code))
+  _ = colleague.send(Server.tickets.replace_code(on_paper(colleague).number))
   id = user.send(Server.tickets.join("Permit for {name}"))
   user.send(Server.errands.step_out(id, at("10:30")))
   _ = desk.serve_next(colleague)
@@ -77,7 +78,7 @@ fn set_up_users(name: Str) -> Customer {
     staff_only: [
       "/_calls/desk/*", "/_calls/history/*",
       "/_calls/hours/*", "/_calls/overview/*", "/_calls/people/*",
-      "/_calls/tickets/issue_on_paper",
+      "/_calls/tickets/issue_on_paper", "/_calls/tickets/replace_code",
     ],
     refused: [(signed_out, "/_calls/account/my_name"), (colleague, only_for_admins)],
     leavers: [(leaver, admin.new_call(Server.people.set_disabled(leaver_id, true)))],

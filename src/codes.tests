@@ -197,6 +197,121 @@ test "someone who steps out by code just as they're called is either out or call
   })
 }
 
+test "only a clerk replaces a code, and only for a paper ticket that's in the line" {
+  play(() => {
+    (kim, at_desk, waiting, cy) =
+      (clerk("kim"), on_paper(signed_in("admin")), on_paper(signed_in("admin")), in_line("cy"))
+    _ = kim.send(Server.desk.call_next(1))
+    expect kim.send(Server.tickets.replace_code(3)) fails e
+      and e.message == "Only a paper ticket has a code."
+    for id in [1, 4] {
+      expect kim.send(Server.tickets.replace_code(id)) fails e
+        and e.message.contains("no longer in the line")
+    }
+
+    expect cy.send(Server.tickets.replace_code(2)) fails e and e.kind is :forbidden
+    expect anonymous().send(Server.tickets.replace_code(2)) fails e and e.kind is :signed_out
+    for slip in [at_desk, waiting] {
+      expect anonymous().send(Server.standing.by_code(slip.code)).number == slip.number
+    }
+  })
+}
+
+test "a code that's used just as it's replaced acts before that, or not at all" {
+  play(() => {
+    kim = clerk("kim")
+    code = on_paper(kim).code
+    simulate(only: [], () => {
+      replies = tasks.map_index(2, i => if i == 0 {
+        anonymous().post_call(Server.tickets.leave_by_code(code))
+      } else {
+        kim.post_call(Server.tickets.replace_code(1))
+      })
+
+      expect replies.count(reply => reply.status() == 200) == 1
+      expect numbers_in_line().is_empty() == (replies[0].status() == 200)
+    })
+  })
+}
+
+// ## Which codes work, against a plain list of those that were handed out
+
+type Which = Int where 0 <= it <= 5
+
+type Move =
+  | issue
+  | replace(Which)
+  | go_or_return(Which)
+  | leave(Which)
+  | serve
+  | pass_time
+  | restart
+
+data Handed { slip: Slip, is_replaced: Bool = false, ended_at: Moment? = none }
+
+fn Handed.works(self) -> Bool {
+  not @is_replaced and not (@ended_at is some(ended_at) and Clock.now() - ended_at > 4h)
+}
+
+fn Handed.is_in_line(self) -> Bool { not @is_replaced and @ended_at is none }
+
+fn note_end(edit handed: List<Handed>, number: Int) {
+  for edit it in handed {
+    if it.slip.number == number { it.ended_at = Clock.now() }
+  }
+}
+
+test "a code opens its own ticket until it's replaced or expires, whatever else happens" (
+  moves: [Move; 16],
+) {
+  set_time_limit(120s)
+  play(() => {
+    (kim, phone) = (clerk("kim"), anonymous())
+    var handed = List.filled_by(2, _ => Handed { slip: on_paper(kim) })
+    for move in moves {
+      match move {
+        :issue => handed.push(Handed { slip: on_paper(kim) })
+        :replace(which) => if edit handed.get(which) is some(it) and it.is_in_line() {
+          it.is_replaced = true
+          slip = Slip.from_text(kim.send(Server.tickets.replace_code(it.slip.number)))
+          handed.push(Handed { slip })
+        }
+        :go_or_return(which) => if handed.get(which) is some(it) {
+          leaving = phone.post_call(Server.errands.step_out_by_code(it.slip.code, Clock.now() + 5m))
+          reply = if leaving.status() == 200 {
+            leaving
+          } else {
+            phone.post_call(Server.errands.come_back_by_code(it.slip.code))
+          }
+
+          expect reply.status() == if it.is_in_line() { 200 } else { 404 }
+        }
+        :leave(which) => if handed.get(which) is some(it) {
+          reply = phone.post_call(Server.tickets.leave_by_code(it.slip.code))
+          expect reply.status() == if it.is_in_line() { 200 } else { 404 }
+          if it.is_in_line() { note_end(edit handed, it.slip.number) }
+        }
+        :serve => if phone.send(Server.board.numbers()).places.any(place => place.is_here) {
+          note_end(edit handed, desk.serve_next(kim))
+        }
+        :pass_time => wait(90m)
+        :restart => {
+          kill()
+          start([])
+        }
+      }
+
+      for it in handed {
+        if it.works() {
+          expect phone.send(Server.standing.by_code(it.slip.code)).number == it.slip.number
+        } else {
+          expect_unknown(phone, it.slip.code)
+        }
+      }
+    }
+  })
+}
+
 // ## Through the page
 
 pub fn enter_code(tab: BrowserTab, code: Str) {
@@ -311,5 +426,27 @@ test "having a ticket of your own, or losing your session, makes no difference t
     expect tab.is_visible("Ticket 1: You've left the line.") and numbers_in_line() == [2]
     tab.reload()
     expect tab.is_visible("Ticket 1: You've left the line.")
+  })
+}
+
+test "a new code shuts an open screen at once, and changes nothing else" with test_tabs {
+  play(() => {
+    kim = clerk("kim")
+    hours.begin_second_day(kim)
+    (first, _) = (on_paper(kim), in_line("bo"))
+    phone = phone_with(first.code)
+    phone.click("Step out until 9:20 AM")
+    wait_until("09:05")
+    (tab, before) = (kim.open_tab("/desk"), kim.send(Server.overview.current()).line)
+    tab.click("Actions for ticket 1")
+    tab.click("New code")
+    second = slip_on(tab)
+    expect second.number == 1 and kim.send(Server.overview.current()).line == before
+
+    wait(1s)
+    expect phone.is_visible(unknown) and not phone.has_text(css("body"), "Bus pass")
+    expect_unknown(kim, first.code)
+    enter_code(phone, second.code)
+    expect phone.texts(css("h1")) == ["Your ticket 1"] and news(phone)[0] == "Be back by 9:20 AM"
   })
 }

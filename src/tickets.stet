@@ -51,6 +51,19 @@ export mutation issue_on_paper(
   give_code(edit db, ticket)
 }
 
+// For a code that's lost, or that someone else has seen. Returns the text of a Slip.
+export mutation replace_code(_clerk: Staff, edit db: State, id: Int) -> ShownOnce {
+  claim succeeds == any ticket in old db.line.tickets { ticket.id == id and ticket.customer_id is none }
+
+  // Nothing else changes, about this ticket or any other.
+  claim identical(db, State { ..old db, codes: db.codes }) and db.codes.differs_only_at(old db.codes, id)
+
+  ticket = db.line.tickets.first_where(it => it.id == id)
+    else fail calls.invalid("That ticket is no longer in the line.")
+  if ticket.customer_id is not none { fail calls.invalid("Only a paper ticket has a code.") }
+  give_code(edit db, ticket)
+}
+
 fn give_code(edit db: State, ticket: Ticket) -> ShownOnce {
   slip = Slip { number: ticket.number, code: codes.draw() }
   hash = codes.hash_of(slip.code)

@@ -4,10 +4,12 @@ import locale
 import extra/data_table
 import widgets/menus
 import ../../share/lateness
+import ../../share/slip { Slip }
 import ../../src/overview { Customer, Overview, Queued }
+import ../../src/tickets
 import ./desk_panel { stop_waiting_for }
 import ./layout { Described }
-import ./paper { PaperErrandDialog, PaperTicketButton }
+import ./paper { NewCodeDialog, PaperErrandDialog, PaperTicketButton }
 import ./stubs { Stub }
 import ./wording
 
@@ -27,6 +29,9 @@ pub view LineTable(counter: Overview) {
   ]
   live table = data_table.table(counter.line, queued => "{queued.customer.ticket_id}", @columns)
   var stepping_out: Customer? = none
+  var replaced: Slip? = none
+
+  fn replace_code(id: Int) { @replaced = Slip.from_text(await Server.tickets.replace_code(id)) }
 
   <div class="stack">
     <div class="row">
@@ -50,6 +55,7 @@ pub view LineTable(counter: Overview) {
             queued={queued}
             minute={counter.minute}
             on.step_out={@stepping_out = queued.customer}
+            on.new_code={await replace_code(queued.customer.ticket_id)}
           />
           else => <Status queued={queued} minute={counter.minute}/>
         }
@@ -60,9 +66,10 @@ pub view LineTable(counter: Overview) {
   if @stepping_out is some(customer) {
     <PaperErrandDialog customer={customer} minute={counter.minute} on.close={@stepping_out = none}/>
   }
+  if @replaced is some(slip) { <NewCodeDialog slip={slip} on.close={@replaced = none}/> }
 }
 
-view Actions(queued: Queued, minute: Moment, on.step_out) {
+view Actions(queued: Queued, minute: Moment, on.step_out, on.new_code) {
   live customer = queued.customer
   live is_long_overdue =
     queued.back_at is some(back_at) and lateness.is_long_overdue(back_at, minute)
@@ -76,6 +83,7 @@ view Actions(queued: Queued, minute: Moment, on.step_out) {
       } else {
         <menus.MenuItem on.click={await paper.come_back(@customer)}>"They're back"</menus.MenuItem>
       }
+      <menus.MenuItem on.click={await on.new_code()}>"New code"</menus.MenuItem>
       <menus.MenuItem on.click={await paper.leave(@customer)}>"They've left"</menus.MenuItem>
     }
     if @is_long_overdue {

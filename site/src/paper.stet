@@ -46,6 +46,12 @@ view PaperTicketDialog(on.close) {
   </dialog.Dialog>
 }
 
+pub view NewCodeDialog(slip: Slip, on.close) {
+  <dialog.Dialog aria-label="New code" class="paper" on.close={on.close()}>
+    <PrintedSlip slip={slip} heading="New code for ticket {slip.number}" on.done={on.close()}/>
+  </dialog.Dialog>
+}
+
 pub view PaperErrandDialog(customer: Customer, minute: Moment, on.close) {
   <dialog.Dialog aria-label="Step out" class="paper" on.close={on.close()}>
     <div class="stack">
