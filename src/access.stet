@@ -10,6 +10,8 @@ import ./state { paper_owner, Request, State, Visit }
 
 fn is_clerk(user: User) -> Bool { user.role >= Role.clerk.rank() }
 
+pub fn is_stand(db: State, user: User) -> Bool { db.stands.has(user.id) }
+
 // This and `request_by_code` are the only ways to read the reason for a visit, as main.stet claims.
 pub fn request(db: State, user: User, id: Int) -> Request {
   // It answers a clerk and the customer, and nobody else.

@@ -4,7 +4,7 @@ import server/request_search
 import server/scenarios { TestClient }
 import ./account { joined, signed_in }
 import ./main { at, play }
-import ./people { id_of, invited }
+import ./people { at_stand, id_of, invited, stand }
 import ./tickets { on_paper }
 import ./errands
 import ./desk
@@ -44,9 +44,15 @@ test "no request breaks a rule or gets a 500 at closing time" (seed: FewSeeds) w
   request_search.run(play, seed, set_up_closing_time, except: [
     "POST /_calls/desk/finish",
     "POST /_calls/desk/mark_no_show",
+    "POST /_calls/errands/come_back_by_code",
+    "POST /_calls/errands/step_out_by_code",
     "POST /_calls/people/set_disabled",
     "POST /_calls/people/set_role",
+    "POST /_calls/people/set_stand",
     "POST /_calls/people/withdraw",
+    "POST /_calls/tickets/issue_at_stand",
+    "POST /_calls/tickets/leave_by_code",
+    "POST /_calls/tickets/replace_code",
   ])
 }
 
@@ -56,6 +62,12 @@ const only_for_admins = """
   /_calls/people/set_disabled
   """
 
+const not_for_stands = """
+  /_calls/desk/* /_calls/errands/* /_calls/history/* /_calls/hours/* /_calls/overview/*
+  /_calls/people/* /_calls/tickets/* except /_calls/tickets/issue_at_stand
+  /_calls/errands/step_out_by_code /_calls/errands/come_back_by_code /_calls/tickets/leave_by_code
+  """
+
 // This is called for each of two users, on one server. If the test can't make an export work, it
 // prints a line to add here, and a release waits for that.
 fn set_up_users(name: Str) -> Customer {
@@ -63,24 +75,32 @@ fn set_up_users(name: Str) -> Customer {
   expect signed_out.post("/_calls/sign_out", "").status() == 204
   ((colleague, _), (leaver, leaver_id)) =
     (invited("clerk-{name}", :clerk), invited("left-{name}", :clerk))
+  (door, _) = stand("door-{name}")
   code = on_paper(colleague).code
   _ = user.send(Server.standing.by_code(code))
   user.send(Server.errands.step_out_by_code(code, at("10:30")))
   _ = user.send(Server.errands.come_back_by_code(code))
-  user.send(Server.tickets.leave_by_code(on_paper(colleague).code))
-  _ = colleague.send(Server.tickets.replace_code(on_paper(colleague).number))
+  user.send(Server.tickets.leave_by_code(code))
+  _ = colleague.send(Server.tickets.replace_code(at_stand(door).number))
   id = user.send(Server.tickets.join("Permit for {name}"))
   user.send(Server.errands.step_out(id, at("10:30")))
   _ = desk.serve_next(colleague)
+  admin.send(Server.people.set_role(leaver_id, :clerk))
   Customer {
     people: [user],
-    staff: [copy admin, copy colleague],  // They may see every user's data.
+    // The first two may see every user's data. privacy.tests shows that a stand sees none.
+    staff: [copy admin, copy colleague, copy door],
     staff_only: [
       "/_calls/desk/*", "/_calls/history/*",
       "/_calls/hours/*", "/_calls/overview/*", "/_calls/people/*",
       "/_calls/tickets/issue_on_paper", "/_calls/tickets/replace_code",
+      "/_calls/tickets/issue_at_stand",
     ],
-    refused: [(signed_out, "/_calls/account/my_name"), (colleague, only_for_admins)],
+    refused: [
+      (signed_out, "/_calls/account/my_name"),
+      (colleague, only_for_admins),
+      (door, not_for_stands),
+    ],
     leavers: [(leaver, admin.new_call(Server.people.set_disabled(leaver_id, true)))],
   }
 }

@@ -4,6 +4,7 @@
 //
 // Nothing here sets a password or an address, since whoever can do that can sign in as anyone, and
 // read what's private to them. People choose their own passwords, by a link that's mailed to them.
+import calls
 import fields
 import server/backend { After, Staff, Tx, User }
 import server/members
@@ -33,6 +34,7 @@ pub data Person {
   name: Text,
   email: Text,
   role: Role,
+  is_stand: Bool,
   is_invited: Bool,
   is_disabled: Bool,
   may_change: Bool,
@@ -46,6 +48,7 @@ export query list(staff: Staff) -> List<Person> {
     name: account.name_of(database.state(), member.id),
     email: member.name,
     role: roles.with_rank(member.role),
+    is_stand: database.state().stands.has(member.id),
     is_invited: member.invited,
     is_disabled: member.disabled,
     may_change: member.role < staff.role
@@ -67,6 +70,7 @@ Invitation is backend.Change {
   fn save(self, staff: Staff, edit db: State, edit tx: Tx) {
     if @role is not :customer { roles.check_at_least(staff.role, :admin) }
     member = password_reset.invite(edit tx, @email, members.as_staff(staff), database)
+    check_may_have_role(db, member.id, @role)
     members.set_role(edit tx, member.id, @role.rank(), members.as_staff(staff), database)
     db.names.put(member.id, @name)
   }
@@ -75,12 +79,45 @@ Invitation is backend.Change {
 // Removes someone who hasn't accepted, which ends their link and frees their address.
 export mutation withdraw(staff: Staff, edit db: State, edit tx: Tx, id: Text) {
   members.withdraw_invitation(edit tx, id, members.as_staff(staff), database)
+  if db.stands.has(id) {
+    roles.check_at_least(staff.role, :admin)
+    db.stands.remove(id)
+  }
+
   db.names.remove(id)
 }
 
-export mutation set_role(staff: Staff, edit _db: State, edit tx: Tx, id: Text, role: Role) {
+export mutation set_role(staff: Staff, edit db: State, edit tx: Tx, id: Text, role: Role) {
   roles.check_at_least(staff.role, :admin)
+  check_may_have_role(db, id, role)
   members.set_role(edit tx, id, role.rank(), members.as_staff(staff), database)
+}
+
+fn check_may_have_role(db: State, id: Str, role: Role) {
+  if role is not :customer and db.stands.has(id) {
+    fail calls.invalid("A stand can't be a clerk or an admin. Make it a customer first.")
+  }
+}
+
+// A stand is an unattended tablet, at which anyone can take a paper ticket.
+export mutation set_stand(staff: Staff, edit db: State, edit tx: Tx, id: Text, is_stand: Bool) {
+  roles.check_at_least(staff.role, :admin)
+  member = tx.members.get(id) else fail calls.not_found()
+  if not is_stand {
+    db.stands.remove(id)
+    tx.withhold_stored_responses(id)  // They have codes in them.
+    return
+  }
+
+  if member.role >= Role.clerk.rank() {
+    fail calls.invalid("Only a customer's account can be a stand.")
+  }
+
+  if db.open_ticket_of(id) is some(held) {
+    fail calls.invalid("They hold ticket {held.number}, so they can't be a stand yet.")
+  }
+
+  db.stands.put(id, ())
 }
 
 // For someone who has left. They're signed out and can't sign in, and their rows stay.

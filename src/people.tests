@@ -1,10 +1,12 @@
 import tasks
 import test_tabs { open_tab }
 import server/scenarios { TestClient, anonymous, checkpoint }
+import ../share/slip { Slip }
 import ./account { joined, mailed_code, signed_in }
 import ./board
 import ./desk
 import ./errands
+import ./history
 import ./hours
 import ./main { at, play, wait_until }
 import ./overview { rows }
@@ -12,7 +14,7 @@ import ./people
 import ./reset
 import ./roles { Role }
 import ./standing
-import ./tickets { in_line }
+import ./tickets { in_line, issue_on_paper_until, nearly_full }
 
 // Returns someone whom the admin has invited, and their account's id.
 pub fn invited(name: Str, role: Role = :customer) -> (TestClient, Text) {
@@ -169,5 +171,148 @@ test "a clerk can withdraw a customer's invitation, but not a clerk's or one tha
     expect kim.send(Server.people.withdraw(bo_id)) fails e and e.kind is :not_found
     names = kim.send(Server.people.list()).map(person => copy person.name)
     expect names.sorted() == ["Admin", "ann", "kim", "lee"]
+  })
+}
+
+// ## Stands
+
+// Returns a new stand, and its account's id.
+pub fn stand(name: Str = "door") -> (TestClient, Text) {
+  (client, id) = invited(name)
+  signed_in("admin").send(Server.people.set_stand(id, true))
+  (client, id)
+}
+
+pub fn at_stand(door: TestClient) -> Slip {
+  Slip.from_text(door.send(Server.tickets.issue_at_stand("Ms Roy", "Parking permit")))
+}
+
+test "an admin makes a stand, which only issues paper tickets, and then undoes it"
+    with scenarios, test_tabs {
+  play(() => {
+    (kim, _, (door, door_id)) = (clerk("kim"), in_line("ann"), invited("door"))
+    office = signed_in("admin").open_tab("/people")
+    office.click("Actions for ann@example.com")
+    office.click("Make stand")
+    expect office.is_visible("They hold ticket 1, so they can't be a stand yet.")
+    expect kim.send(Server.people.set_stand(door_id, true)) fails e and e.kind is :forbidden
+    expect at_stand(door) fails e and e.kind is :forbidden
+    office.click("Actions for door@example.com")
+    office.click("Make stand")
+    expect rows(office).has("door door@example.com stand")
+
+    slips = List.filled_by(11, i => at_stand(door.with_header("idempotency-key", "key-{i}")))
+    expect slips.map(slip => slip.number) == List.filled_by(11, i => i + 2)
+    expect Set.of(slips.map(slip => copy slip.code)).size == 11
+    expect kim.send(Server.overview.current()).line[1..].all(queued => queued.is_on_paper)
+    for reply in [
+      door.post_call(Server.overview.current()),
+      door.post_call(Server.history.of_day(at("00:00"), at("23:59"))),
+      door.post_call(Server.people.list()),
+      door.post_call(Server.people.set_stand(door_id, false)),
+      door.post_call(Server.desk.call_next(1)),
+      door.post_call(Server.tickets.join("For myself")),
+      door.post_call(Server.tickets.issue_on_paper("Ms Roy", "Parking permit")),
+      door.post_call(Server.tickets.replace_code(2)),
+      kim.post_call(Server.people.set_stand(door_id, false)),
+    ] {
+      expect reply.status() == 403
+    }
+
+    expect door.send(Server.errands.step_out(2, at("09:30"))) fails e and e.kind is :not_found
+    expect door.send(Server.tickets.leave(2)) fails e and e.kind is :not_found
+
+    office.click("Actions for door@example.com")
+    expect not office.is_visible("Make clerk")
+    office.click("Make customer")
+    expect rows(office).has("door door@example.com customer")
+    expect at_stand(door) fails e and e.kind is :forbidden
+    repeating = Server.tickets.issue_at_stand("Ms Roy", "Parking permit")
+    repeat = door.with_header("idempotency-key", "key-0").post_call(repeating)
+    expect repeat.status() == 409 and not repeat.contains(slips[0].code)
+    for slip in slips {
+      expect anonymous().send(Server.standing.by_code(slip.code)).number == slip.number
+    }
+  })
+}
+
+test "a stand is never a clerk or an admin, even by way of an invitation" with scenarios {
+  play(() => {
+    (admin, (kim, kim_id), (_, door_id)) = (signed_in("admin"), invited("kim", :clerk), stand())
+    admin.send(Server.people.invite("gate", "gate@example.com", :customer))
+    gate_id = id_of(admin, "gate")
+    admin.send(Server.people.set_stand(gate_id, true))
+    for refused in [
+      Server.people.set_stand(kim_id, true),
+      Server.people.set_stand(id_of(admin, "admin"), true),
+      Server.people.set_role(door_id, :clerk),
+      Server.people.set_role(door_id, :admin),
+      Server.people.invite("gate", "gate@example.com", :clerk),
+    ] {
+      expect admin.send(refused) fails e and e.kind is :invalid
+    }
+
+    // A clerk could otherwise undo a stand, by inviting its address afresh.
+    expect kim.send(Server.people.withdraw(gate_id)) fails e and e.kind is :forbidden
+    kim.send(Server.people.invite("gate", "gate@example.com", :customer))
+    stands = admin.send(Server.people.list()).filter(person => person.is_stand)
+    expect stands.map(person => person.role) == [:customer, :customer]
+    admin.send(Server.people.withdraw(gate_id))
+    expect admin.send(Server.people.set_stand(gate_id, true)) fails e and e.kind is :not_found
+  })
+}
+
+test "someone at a desk can't be made a stand, and a stand isn't shown their last ticket"
+    with scenarios {
+  play(() => {
+    (admin, ann) = (signed_in("admin"), in_line("ann"))
+    making = Server.people.set_stand(id_of(admin, "ann"), true)
+    id = admin.send(Server.desk.call_next(1))
+    expect admin.send(making) fails e and e.message.contains("They hold ticket 1")
+    admin.send(Server.desk.finish(id))
+    expect ann.send(Server.standing.mine())?.reason == "Permit for ann"
+    admin.send(making)
+    expect ann.send(Server.standing.mine()) is none
+  })
+}
+
+test "an account that's made a stand just as it gets a ticket or a role gets only one"
+    with scenarios {
+  play(() => {
+    (admin, (ann, ann_id), is_joining) = (signed_in("admin"), invited("ann"), each(false, true))
+    simulate(only: [], () => {
+      replies = tasks.map_index(2, i => if i == 0 {
+        admin.post_call(Server.people.set_stand(ann_id, true))
+      } else if is_joining {
+        ann.post_call(Server.tickets.join("Pay a fine"))
+      } else {
+        admin.post_call(Server.people.set_role(ann_id, :clerk))
+      })
+
+      expect replies.count(reply => reply.status() == 200) == 1
+      expect replies.all(reply => reply.status() < 500)
+    })
+  })
+}
+
+test "one of several stands and accounts gets the 450th place, and a clerk the rest"
+    with scenarios {
+  set_time_limit(120s)
+  play(() => {
+    (kim, doors, ann) = (clerk("kim"), [stand("door").0, stand("gate").0], joined("ann"))
+    issue_on_paper_until(kim, 449)
+    replies = tasks.map_index(
+      3,
+      i => {
+        if i < 2 { "{at_stand(doors[i]).number}" } else { "{ann.send(Server.tickets.join("Hmm"))}" }
+      } catch e {
+        e.message
+      },
+    )
+
+    expect replies.sorted() == ["450", nearly_full, nearly_full]
+    issue_on_paper_until(kim, 500)
+    expect at_stand(doors[0]) fails e
+      and e.message == "The line is full. Please try again in a while."
   })
 }

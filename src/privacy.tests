@@ -8,7 +8,7 @@ import ./desk
 import ./history
 import ./hours
 import ./main { at, play, wait_until }
-import ./people { clerk, invited }
+import ./people { at_stand, clerk, invited, stand }
 import ./tickets { in_line }
 
 with scenarios
@@ -95,6 +95,43 @@ test "only clerks can tell the name and the reason on a paper ticket" {
     }
 
     try_clerks_calls([bo, anonymous()], if is_called { [1] } else { [1, 2] })
+  })
+}
+
+// The secret is ticket 2's, and both outsiders have the code of ticket 1.
+test "neither a stand nor another ticket's code tells a name, a reason or a return time" {
+  set_time_limit(5m)
+  is_about_errand = each(false, true)
+  two_worlds.run(play, worlds => {
+    (kim, (door, _), phone) = (clerk("kim"), stand(), anonymous())
+    code = at_stand(door).code
+    phone.send(Server.errands.step_out_by_code(code, at("09:30")))
+    if is_about_errand {
+      _ = at_stand(door)
+      _ = worlds.secretly_either(
+        owner: kim,
+        outsiders: [door, phone],
+        () => kim.post_call(Server.errands.step_out(2, at("09:05"))),
+        () => kim.post_call(Server.errands.step_out(2, at("10:47"))),
+      )
+    } else {
+      _ = worlds.secretly_either(
+        owner: kim,
+        outsiders: [door, phone],
+        () => kim.post_call(Server.tickets.issue_on_paper("Ms Roy", "Parking permit")),
+        () => kim.post_call(Server.tickets.issue_on_paper("Mr Ito", "Appeal against an eviction")),
+      )
+    }
+
+    wait_until("09:11")
+    for outsider in [door, phone] {
+      _ = outsider.post_call(Server.standing.by_code(code))
+      _ = outsider.post_call(Server.errands.come_back_by_code(code))
+      _ = outsider.post_call(Server.errands.step_out_by_code(code, at("09:40")))
+      _ = outsider.post_call(Server.tickets.replace_code(2))
+    }
+
+    try_clerks_calls([door, phone], [1, 2])
   })
 }
 

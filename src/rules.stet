@@ -30,10 +30,10 @@ pub fn saves_requests_for_holders(before: State, after: State) -> Bool {
 }
 
 // So tickets that are taken from afar can't shut out someone at the counter.
-pub fn leaves_places_for_paper(before: State, after: State) -> Bool {
+pub fn leaves_places_for_paper(before: State, after: State, tx: Tx) -> Bool {
   after.line.tickets.size <= 450
     or after.line.tickets.all(
-      ticket => ticket.id <= before.line.last_id or ticket.customer_id is none
+      ticket => ticket.id <= before.line.last_id or (ticket.customer_id is none and is_clerk(tx))
     )
 }
 
@@ -49,6 +49,29 @@ pub fn keeps_codes(before: State, after: State, tx: Tx) -> Bool {
     hash is not none
       and (id > before.line.last_id or is_clerk(tx))
       and after.line.tickets.any(ticket => ticket.id == id and ticket.customer_id is none)
+  })
+}
+
+pub fn keeps_stands(before: State, after: State, tx: Tx) -> Bool {
+  tx.role >= Role.admin.rank() or after.stands.all_changes(before.stands, (_, _, _) => false)
+}
+
+// Anyone can walk up to a stand, and would then have its role.
+pub fn gives_stands_no_role(before: State, after: State, tx: Tx) -> Bool {
+  tx.members.new_roles().all(it => it.role < Role.clerk.rank() or not after.stands.has(it.id))
+    and after.stands.all_changes(before.stands, (id, _, row) => {
+      row is none or (tx.members.get(id)?.role else 0) < Role.clerk.rank()
+    })
+}
+
+pub fn gives_stands_no_ticket(before: State, after: State) -> Bool {
+  none_taken = after.line.tickets.all(ticket => {
+    ticket.id <= before.line.last_id
+      or not (ticket.customer_id is some(customer_id) and after.stands.has(customer_id))
+  })
+
+  none_taken and after.stands.all_changes(before.stands, (id, _, row) => {
+    row is none or after.open_ticket_of(id) is none
   })
 }
 
@@ -85,13 +108,24 @@ pub fn keeps_hours(before: State, after: State, tx: Tx) -> Bool {
 // out of the line.
 pub fn is_by_holder(before: State, after: State, tx: Tx) -> Bool {
   (was, now) = (before.line.tickets, after.line.tickets)
-  now.all(ticket => holds(before, after, tx, ticket) or was.has(ticket))
-    and (is_clerk(tx) or was.all(ticket => holds(before, after, tx, ticket) or now.has(ticket)))
+  now.all(
+    ticket => holds(before, after, tx, ticket)
+      or was.has(ticket)
+      or is_from_stand(before, tx, ticket)
+  ) and (is_clerk(tx) or was.all(ticket => holds(before, after, tx, ticket) or now.has(ticket)))
 }
 
 fn holds(before: State, after: State, tx: Tx, ticket: Ticket) -> Bool {
   if ticket.customer_id is some(customer_id) { return customer_id == tx.user_id }
   is_clerk(tx) or presents_code(before, after, ticket.id)
+}
+
+// A stand only issues a ticket, and then needs its code as anyone does.
+fn is_from_stand(before: State, tx: Tx, ticket: Ticket) -> Bool {
+  before.stands.has(tx.user_id)
+    and ticket.id > before.line.last_id
+    and ticket.customer_id is none
+    and ticket.errand is none
 }
 
 fn presents_code(before: State, after: State, id: Int) -> Bool {

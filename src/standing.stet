@@ -32,6 +32,8 @@ pub data OwnTicket { id: Int, number: Int, reason: Text, joined_at: Moment, stag
 const ending_shown_for = 4h
 
 export query mine(user: User, db: State, now: Now) -> OwnTicket? {
+  // A stand's account may have been a person's, whose last ticket isn't for passers-by.
+  if access.is_stand(db, user) { return none }
   (ticket, stage) = try latest_ticket(db, user.id, now)
   own_ticket(ticket, access.request(db, user, ticket.id).reason, stage)
 }

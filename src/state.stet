@@ -65,6 +65,10 @@ pub type State {
   // Each paper ticket's current code. One that an earlier release issued may have none.
   pub codes: store.Table<Int, Hash, store.InMemory, CodeIndexes> = store.Table(),
   pub presented: Presented = Presented(),
+
+  // The accounts that are stands, by user id. Each has a customer's rank, since there's no other
+  // below a clerk's.
+  pub stands: store.Table<Text, ()> = store.Table(),
 }
 
 pub State is store.Tables
@@ -182,8 +186,8 @@ pub State is saved_state.Stored {
     proved require for_errand
 
     room_left = tx.keeps_rule(
-      "the last places are kept for paper tickets",
-      rules.leaves_places_for_paper(before, after),
+      "the last places are kept for a clerk's paper tickets",
+      rules.leaves_places_for_paper(before, after, tx),
     )
     proved require room_left
 
@@ -196,6 +200,18 @@ pub State is saved_state.Stored {
       rules.keeps_codes(before, after, tx),
     )
     proved require codes_kept
+
+    by_admin =
+      tx.keeps_rule("only an admin makes or undoes a stand", rules.keeps_stands(before, after, tx))
+    proved require by_admin
+
+    no_role =
+      tx.keeps_rule("a stand is never a clerk", rules.gives_stands_no_role(before, after, tx))
+    proved require no_role
+
+    no_ticket =
+      tx.keeps_rule("a stand holds no ticket", rules.gives_stands_no_ticket(before, after))
+    proved require no_ticket
 
     // No change can break the invariants below, so nobody gets a 500 from one.
     if not tx.skips_proof {

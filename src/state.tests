@@ -13,6 +13,7 @@ fn sample() -> State {
   log_as(edit db, db.line.remove(0), :left)
   seat(edit db, db.line.remove(0), "kim", 1)
   db.line.step_out(0, Errand { left_at: noon - 1h, back_at: noon - 4m })
+  db.stands.put("door", ())
   db
 }
 
@@ -43,13 +44,18 @@ fn log_as(edit db: State, take ticket: Ticket, outcome: Outcome) {
   db.log.put(ticket.id, Entry { ticket, call: none, outcome, ended_at: noon })
 }
 
-// Returns the name of the rule that the edit breaks, if any. Lee is a clerk.
+// Returns the name of the rule that the edit breaks, if any. Lee is a clerk, and "door" is a stand.
 fn broken_by(user_id: Str, make_edit: fn(edit State)) -> Text? {
   broken_from(sample(), noon, user_id, make_edit)
 }
 
 fn broken_from(before: State, now: Moment, user_id: Str, make_edit: fn(edit State)) -> Text? {
-  role: Role = if user_id == "lee" { :clerk } else { :customer }
+  role: Role = match user_id {
+    "lee" => :clerk
+    "admin" => :admin
+    else => :customer
+  }
+
   var after = copy before, tx = saved_state.fake_tx(user_id, now, role.rank())
   make_edit(edit after)
   saved_state.run_rules(before, after, edit tx)
@@ -235,16 +241,17 @@ test "a list lasts as long as its errand" {
   expect broken_from(before, noon, "cy", db => { _ = db.line.come_back(0, noon) }) == rule
 }
 
-test "the last places are kept for paper tickets" {
+test "the last places are kept for a clerk's paper tickets" {
   var before = sample()
   while before.line.tickets.size < 449 { issue(edit before, none, paper_owner) }
   expect broken_from(before, noon, "ann", db => issue(edit db, "ann", "ann")) is none
+  expect broken_from(before, noon, "door", db => issue(edit db, none, paper_owner)) is none
 
   issue(edit before, none, paper_owner)
   expect broken_from(before, noon, "lee", db => issue(edit db, none, paper_owner)) is none
-  holder = each("ann", "lee")
-  expect broken_from(before, noon, holder, db => issue(edit db, holder, holder))
-    == "the last places are kept for paper tickets"
+  (holder, rule) = (each("ann", "lee"), "the last places are kept for a clerk's paper tickets")
+  expect broken_from(before, noon, holder, db => issue(edit db, holder, holder)) == rule
+  expect broken_from(before, noon, "door", db => issue(edit db, none, paper_owner)) == rule
 }
 
 // Ticket 6 is on paper, and is last in line.
@@ -293,6 +300,31 @@ test "only its own code, given in that very change, lets a stranger change a pap
   })
 
   expect broken == expected
+}
+
+test "a stand issues paper tickets, and can do nothing more with them" {
+  (errand, rule) =
+    (Errand { left_at: noon, back_at: noon + 1h }, "only its holder changes a waiting ticket")
+  expect broken_by("door", db => issue(edit db, none, paper_owner)) is none
+  expect broken_by("door", db => issue(edit db, "ann", "ann")) == rule
+  expect broken_from(with_paper(), noon, "door", db => db.line.step_out(3, errand)) == rule
+  expect broken_from(with_paper(), noon, "door", db => db.end_in_line(3, :left, noon)) == rule
+  expect broken_from(with_paper(), noon, "door", db => db.codes.put(6, codes.hash_of("new")))
+    is not none
+}
+
+test "only an admin makes or undoes a stand" {
+  (user_id, rule) = (each("lee", "ann", "door"), "only an admin makes or undoes a stand")
+  expect broken_by("admin", db => db.stands.put("ann", ())) is none
+  expect broken_by("admin", db => db.stands.remove("door")) is none
+  expect broken_by(user_id, db => db.stands.put("ann", ())) == rule
+  expect broken_by(user_id, db => db.stands.remove("door")) == rule
+}
+
+test "a stand holds no ticket" {
+  rule = "a stand holds no ticket"
+  expect broken_by("door", db => issue(edit db, "door", "door")) == rule
+  expect broken_by("admin", db => db.stands.put(each("bo", "cy"), ())) == rule
 }
 
 test "nobody holds two tickets" {

@@ -14,11 +14,18 @@ pub type Reason = state.Reason
 
 const max_per_hour = 10
 
-// The rest of the line is kept for paper tickets, so that it can't be filled from afar.
-const max_size_for_accounts = 450
+// The rest of the line is kept for a clerk's paper tickets, so that it can't be filled from afar or
+// at a stand.
+const max_size_without_clerk = 450
+
+type Issuer = clerk | stand | account(id: Text)
 
 // Returns the new ticket's number.
 export mutation join(user: User, edit db: State, edit tx: Tx, reason: Reason) -> Int {
+  if access.is_stand(db, user) {
+    fail calls.forbidden("A stand can't hold a ticket of its own.")
+  }
+
   if db.open_ticket_of(user.id) is some(held) {
     fail calls.invalid("You already have ticket {held.number}.")
   }
@@ -28,7 +35,7 @@ export mutation join(user: User, edit db: State, edit tx: Tx, reason: Reason) ->
   }
 
   name = db.names.get(user.id) else panic("every account has a name")
-  issue(edit db, user.id, Request { name, reason }, tx.now).number
+  issue(edit db, :account(user.id), Request { name, reason }, tx.now).number
 }
 
 // Otherwise one person could use up the day's numbers, and fill the log, by joining and leaving.
@@ -47,16 +54,35 @@ export mutation issue_on_paper(
   name: UserName,
   reason: Reason,
 ) -> ShownOnce {
-  ticket = issue(edit db, none, Request { name, reason }, tx.now)
+  ticket = issue(edit db, :clerk, Request { name, reason }, tx.now)
+  give_code(edit db, ticket)
+}
+
+// Returns the text of a Slip.
+export mutation issue_at_stand(
+  user: User,
+  edit db: State,
+  edit tx: Tx,
+  name: UserName,
+  reason: Reason,
+) -> ShownOnce {
+  // Only a stand may, however many it has issued.
+  claim succeeds
+    == ((old db).stands.has(user.id) and old db.is_open and old db.line.tickets.size < 450)
+
+  if not access.is_stand(db, user) { fail calls.forbidden("Only a stand can do that.") }
+  ticket = issue(edit db, :stand, Request { name, reason }, tx.now)
   give_code(edit db, ticket)
 }
 
 // For a code that's lost, or that someone else has seen. Returns the text of a Slip.
 export mutation replace_code(_clerk: Staff, edit db: State, id: Int) -> ShownOnce {
-  claim succeeds == any ticket in old db.line.tickets { ticket.id == id and ticket.customer_id is none }
+  claim succeeds
+    == any ticket in old db.line.tickets { ticket.id == id and ticket.customer_id is none }
 
   // Nothing else changes, about this ticket or any other.
-  claim identical(db, State { ..old db, codes: db.codes }) and db.codes.differs_only_at(old db.codes, id)
+  claim identical(db, State { ..old db, codes: db.codes })
+    and db.codes.differs_only_at(old db.codes, id)
 
   ticket = db.line.tickets.first_where(it => it.id == id)
     else fail calls.invalid("That ticket is no longer in the line.")
@@ -73,8 +99,8 @@ fn give_code(edit db: State, ticket: Ticket) -> ShownOnce {
   backend.show_once(new_token.any_new(slip.to_text(), hash))
 }
 
-fn issue(edit db: State, customer_id: Text?, take request: Request, now: Moment) -> Ticket {
-  spec room = if customer_id is none { 500 } else { 450 }
+fn issue(edit db: State, issuer: Issuer, take request: Request, now: Moment) -> Ticket {
+  spec room = if issuer is :clerk { 500 } else { 450 }
   claim succeeds == (old db.is_open and old db.line.tickets.size < room)
 
   if not db.is_open { fail calls.invalid("The line is closed to new tickets.") }
@@ -82,10 +108,11 @@ fn issue(edit db: State, customer_id: Text?, take request: Request, now: Moment)
     fail calls.invalid("The line is full. Please try again in a while.")
   }
 
-  if customer_id is not none and db.line.tickets.size >= max_size_for_accounts {
+  if issuer is not :clerk and db.line.tickets.size >= max_size_without_clerk {
     fail calls.invalid("The line is nearly full. Please ask a clerk for a paper ticket.")
   }
 
+  customer_id: Text? = if issuer is :account(id) { id } else { none }
   ticket = db.line.join(customer_id, now)
   db.requests.insert(ticket.id, Private(customer_id else paper_owner, request))
   ticket

@@ -122,9 +122,9 @@ test "a customer can't issue a paper ticket, or act for one" {
   })
 }
 
-const nearly_full = "The line is nearly full. Please ask a clerk for a paper ticket."
+pub const nearly_full = "The line is nearly full. Please ask a clerk for a paper ticket."
 
-fn issue_on_paper_until(kim: TestClient, last_number: Int) {
+pub fn issue_on_paper_until(kim: TestClient, last_number: Int) {
   while on_paper(kim).number < last_number {}
 }
 

@@ -26,7 +26,12 @@ view CodeScreen() at "/code" {
         <div><button on.click={forget(none)}>"Forget this ticket"</button></div>
       } else {
         if @refusal is some(why) { <p class="alert warning joining" role="status">{why}</p> }
-        <CodeForm on.open={@remembered.set(value); @refusal = none}>
+        <CodeForm
+          on.open={
+            @remembered.set(value)
+            @refusal = none
+          }
+        >
           <p class="hint">"It's on your paper ticket. This device will remember it."</p>
         </CodeForm>
       }

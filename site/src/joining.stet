@@ -38,6 +38,7 @@ pub view Joining(last: OwnTicket?) {
 
 pub view Farewell(ticket: OwnTicket) {
   :ended(outcome) = ticket.stage else return
+
   <p class="alert" class.warning={outcome is :no_show} role="status">
     "Ticket {ticket.number}: {farewell(outcome)}"
   </p>

@@ -31,7 +31,9 @@ pub view LineTable(counter: Overview) {
   var stepping_out: Customer? = none
   var replaced: Slip? = none
 
-  fn replace_code(id: Int) { @replaced = Slip.from_text(await Server.tickets.replace_code(id)) }
+  fn replace_code(id: Int) {
+    @replaced = Slip.from_text(await Server.tickets.replace_code(id))
+  }
 
   <div class="stack">
     <div class="row">

@@ -11,6 +11,7 @@ pub view LiveTicket(heard: OwnTicket, hold: Hold) {
   live clock = ticket_clock(heard)
 
   ticket = @clock.ticket else return
+
   <Alerts ticket={ticket}/>
   if ticket.stage is :waiting(waiting) {
     if waiting.away is some(away) {

@@ -56,7 +56,12 @@ pub view PaperErrandDialog(customer: Customer, minute: Moment, on.close) {
   <dialog.Dialog aria-label="Step out" class="paper" on.close={on.close()}>
     <div class="stack">
       <h2>"When will {customer.name} be back?"</h2>
-      <ErrandForm ticket_id={customer.ticket_id} hold={:account} minute={minute} on.done={on.close()}/>
+      <ErrandForm
+        ticket_id={customer.ticket_id}
+        hold={:account}
+        minute={minute}
+        on.done={on.close()}
+      />
       <button on.click={on.close()}>"Cancel"</button>
     </div>
   </dialog.Dialog>

@@ -34,7 +34,7 @@ view PeopleTable(everyone: List<Person>, is_admin: Bool) {
       match field {
         "name" => <Described title={person.name} detail={person.email}/>
         "role" => {
-          "{person.role.name}"
+          if person.is_stand { "stand" } else { "{person.role.name}" }
           if person.is_invited { ", invited" }
           if person.is_disabled { ", disabled" }
         }
@@ -47,9 +47,15 @@ view PeopleTable(everyone: List<Person>, is_admin: Bool) {
 view PersonMenu(person: Person, is_admin: Bool) {
   <menus.Menu class="ghost icon" aria-label="Actions for {person.email}">
     view label() { <Icon name={icons.ellipsis}/> }
-    for role in Role.all.filter(it => is_admin and it != person.role) key role {
+    for role in Role.all.filter(it => is_admin and not person.is_stand and it != person.role)
+        key role {
       <menus.MenuItem on.click={await Server.people.set_role(person.id, role)}>
         "Make {role.name}"
+      </menus.MenuItem>
+    }
+    if is_admin and person.role is :customer {
+      <menus.MenuItem on.click={await Server.people.set_stand(person.id, not person.is_stand)}>
+        if person.is_stand { "Make customer" } else { "Make stand" }
       </menus.MenuItem>
     }
     <menus.MenuItem on.click={await Server.people.set_disabled(person.id, not person.is_disabled)}>
