@@ -1,14 +1,17 @@
 import tasks
-import test_tabs
+import test_server
+import test_tabs { BrowserTab, css }
 import server/scenarios { TestClient, anonymous, kill, start }
 import ../share/slip { Slip }
 import ./account { joined }
+import ./codes { enter_code, numbers_in_line, slip_on, unknown }
 import ./main { at, play, wait_until }
 import ./overview { rows }
-import ./people { clerk }
+import ./people { at_stand, clerk, stand }
 import ./desk
 import ./errands
 import ./hours
+import ./standing { news }
 
 with scenarios
 
@@ -106,7 +109,7 @@ test "the second clerk to press They're back isn't told that a late ticket kept 
     tab.click("They're back")
     expect lee.send(Server.errands.come_back(1)) == 1
     scenarios.wait(2s)
-    expect not tab.has_text(test_tabs.css("body"), "kept its place")
+    expect not tab.has_text(css("body"), "kept its place")
     expect tab.is_visible("Ticket 1 was already back.")
   })
 }
@@ -173,5 +176,232 @@ test "one of several gets the last place for an account, and other refusals come
     expect ann.send(joining) fails e and e.message.contains("a lot of tickets")
     kim.send(Server.hours.set_open(false))
     expect joined("di").send(joining) fails e and e.message == "The line is closed to new tickets."
+  })
+}
+
+// ## At the stand
+
+fn fill_in(tab: BrowserTab, name: Str, reason: Str) {
+  tab.click("Take a ticket")
+  tab.type("Your name", name)
+  tab.type("What do you need?", reason)
+}
+
+fn take_ticket(tab: BrowserTab, name: Str, reason: Str) {
+  fill_in(tab, name, reason)
+  tab.click("Take a ticket")
+}
+
+fn open_at_stand(tab: BrowserTab, code: Str) {
+  tab.click("I have a ticket code")
+  enter_code(tab, code)
+}
+
+fn shows_choices(tab: BrowserTab) -> Bool {
+  tab.texts(css("main a, main button, nav, header")) == ["Take a ticket", "I have a ticket code"]
+}
+
+// Nothing that's on the screen, in either form or on the device has any of these.
+fn expect_forgotten(tab: BrowserTab, secrets: [Text]) {
+  expect shows_choices(tab)
+  var traces = [tab.screen(), tab.title(), tab.address()][..].map(it => copy it)
+  for area in test_tabs.TabStorageArea.all {
+    for key in tab.stored_keys(area) { traces.push("{key} {tab.stored(area, key) else ""}") }
+  }
+
+  for (choice, fields) in [
+    ("Take a ticket", "Your name,What do you need?"),
+    ("I have a ticket code", "Ticket code"),
+  ] {
+    tab.click(choice)
+    for field in fields.split(',') { expect tab.value(field) == "" }
+    traces.push(tab.screen())
+    tab.click("Cancel")
+  }
+
+  for secret in secrets { expect traces.filter(trace => trace.contains(secret)) == [] }
+}
+
+test "a stand shows just its two choices, at any address" with test_tabs {
+  play(() => {
+    tab = stand().0.open_tab(each("/", "/ticket", "/account", "/desk", "/code", "/nowhere"))
+    expect shows_choices(tab) and not tab.has_text(css("body"), "Sign out")
+  })
+}
+
+test "people take tickets at the stand, step out and come back, and leave nothing behind"
+    with test_tabs {
+  set_time_limit(120s)
+  play(() => {
+    tab = stand().0.open_tab("/screen")
+    tab.click("Step Out of Line")
+    take_ticket(tab, "Ms Roy", "Parking permit")
+    first = slip_on(tab)
+    tab.click("Print")
+    secrets: List<Text> = ["Ms Roy", "Parking permit", first.code]
+    scenarios.wait(59s)
+    expect first.number == 1 and tab.is_visible(first.code)
+    scenarios.wait(2s)
+    expect_forgotten(tab, secrets)
+    tab.back()
+    tab.forward()
+    expect_forgotten(tab, secrets)
+    tab.reload()
+    expect_forgotten(tab, secrets)
+
+    // The page tries again by itself, and gives up if every reply is lost.
+    fill_in(tab, "Mr Ito", "Bus pass")
+    tab.set_network(:lost_reply(each(1, test_server.every_time)))
+    tab.click("Take a ticket")
+    scenarios.wait(45s)
+    tab.set_network(:ok)
+    if not tab.is_visible("Print") { tab.click("Take a ticket") }
+    second = slip_on(tab)
+    expect second.number == 2 and numbers_in_line() == [1, 2]
+    expect anonymous().send(Server.standing.by_code(second.code)).reason == "Bus pass"
+    tab.click("Done")
+
+    open_at_stand(tab, first.code)
+    expect tab.is_visible("Parking permit") and not tab.is_visible("Alert me")
+    tab.type("Return time", "09:20")
+    tab.click("Step out until 9:20 AM")
+    tab.click("Done")
+    expect_forgotten(tab, secrets)
+
+    wait_until("09:24")
+    open_at_stand(tab, first.code)
+    tab.click("I'm back")
+    expect news(tab)[0] == "You're next" and numbers_in_line() == [1, 2]
+    tab.reload()
+    expect_forgotten(tab, secrets)
+  })
+}
+
+test "a touch or a key gives another 60 seconds, and other people's changes don't" with test_tabs {
+  play(() => {
+    (kim, (door, _)) = (clerk("kim"), stand())
+    tab = door.open_tab("/")
+    open_at_stand(tab, at_stand(door).code)
+    for step in 0..4 {
+      scenarios.wait(50s)
+      match step {
+        0 => tab.tap(css("h1"))
+        1 => tab.press("shift")
+        2 => tab.click("Leave the line")
+        else => tab.press("shift")  // in the dialog
+      }
+    }
+
+    scenarios.wait(50s)
+    _ = on_paper(kim)
+    expect tab.is_visible("Give it up")
+    scenarios.wait(11s)
+    expect_forgotten(tab, ["Parking permit", "ticket 1"])
+  })
+}
+
+type Mishap = none_at_all | refused | offline | every_reply_lost | late_reply
+type Exit = idle | cancel | back | reload
+
+test "what someone typed at the stand is never shown again, however they left it" with test_tabs {
+  set_time_limit(5m)
+  (is_code, mishap, exit) = (each(false, true), Mishap.all[each(0..5)], Exit.all[each(0..4)])
+  play(() => {
+    (kim, tab) = (clerk("kim"), stand().0.open_tab("/screen"))
+    tab.click("Step Out of Line")
+    code = on_paper(kim, reason: "Parking permit").code
+    secrets: List<Text> = ["Ms Roy", "Parking permit", code]
+    if is_code {
+      tab.click("I have a ticket code")
+      tab.type("Ticket code", code)
+    } else {
+      fill_in(tab, "Ms Roy", "Parking permit")
+    }
+
+    match mishap {
+      :none_at_all => {}
+      :refused => {
+        kim.send(Server.hours.set_open(false))
+        _ = kim.send(Server.tickets.replace_code(1))
+      }
+      :offline => tab.set_network(:offline)
+      :every_reply_lost => tab.set_network(:lost_reply(test_server.every_time), only: "/_calls/")
+      :late_reply => tab.set_network(:late_reply(5s), only: "/_calls/")
+    }
+
+    if mishap is not :none_at_all {
+      tab.click(if is_code { "Open my ticket" } else { "Take a ticket" })
+    }
+
+    match exit {
+      :idle => scenarios.wait(61s)
+      :cancel => {
+        scenarios.wait(35s)
+        tab.click(if tab.is_visible("Cancel") { "Cancel" } else { "Done" })
+      }
+      :back => {
+        tab.back()
+        scenarios.wait(45s)
+        for secret in secrets { expect not tab.has_text(css("body"), secret) }
+        tab.forward()
+      }
+      :reload => {
+        if mishap is :offline | :every_reply_lost { tab.set_network(:ok) }
+        tab.reload()
+      }
+    }
+
+    for secret in secrets { expect not tab.has_text(css("body"), secret) }
+    tab.set_network(:ok)
+    scenarios.wait(20s)
+    expect_forgotten(tab, secrets)
+  })
+}
+
+test "nor is it shown if the stand is undone or disabled while they type" with test_tabs {
+  play(() => {
+    (admin, (door, door_id)) = (account.signed_in("admin"), stand())
+    tab = door.open_tab("/")
+    fill_in(tab, "Ms Roy", "Parking permit")
+    admin.send(
+      if each(false, true) {
+        Server.people.set_disabled(door_id, true)
+      } else {
+        Server.people.set_stand(door_id, false)
+      }
+    )
+
+    scenarios.wait(45s)
+    expect not tab.is_visible("Your name")
+    for secret in ["Ms Roy", "Parking permit"] { expect not tab.has_text(css("body"), secret) }
+  })
+}
+
+test "a stand is refused near a full line and at a closed one, and still opens a code"
+    with test_tabs {
+  set_time_limit(120s)
+  play(() => {
+    (kim, (door, _)) = (clerk("kim"), stand())
+    issue_on_paper_until(kim, 449)
+    tab = door.open_tab("/")
+    take_ticket(tab, "Ms Roy", "Parking permit")
+    slip = slip_on(tab)
+    tab.click("Done")
+    take_ticket(tab, "Mr Ito", "Bus pass")
+    expect slip.number == 450 and tab.is_visible(nearly_full)
+
+    expect on_paper(kim).number == 451
+    kim.send(Server.hours.set_open(false))
+    scenarios.wait(2s)
+    tab.click("Take a ticket")
+    expect tab.is_visible("The line is closed to new tickets.") and numbers_in_line().size == 451
+    tab.click("Cancel")
+    expect tab.is_visible("The line is closed to new tickets.")
+    open_at_stand(tab, slip.code)
+    expect tab.texts(css("h1")) == ["Your ticket 450"]
+
+    _ = kim.send(Server.tickets.replace_code(450))
+    scenarios.wait(1s)
+    expect tab.is_visible(unknown) and not tab.is_visible("Parking permit")
   })
 }

@@ -12,7 +12,13 @@ import ./ticket_card { TicketCard }
 import ./waiting { Ahead, ClosingWarning, LeaveButton, WhoMayGoAhead }
 import ./wording
 
-pub view WaitingAway(ticket: OwnTicket, hold: Hold, waiting: Waiting, away: Away) {
+pub view WaitingAway(
+  ticket: OwnTicket,
+  hold: Hold,
+  waiting: Waiting,
+  away: Away,
+  has_alerts: Bool,
+) {
   fn come_back() {
     places_lost = await holding.come_back(hold, ticket.id)
     if places_lost == 0 {
@@ -27,7 +33,7 @@ pub view WaitingAway(ticket: OwnTicket, hold: Hold, waiting: Waiting, away: Away
       <button class="primary big" on.click={await come_back()}>
         <Icon name={icons.map_pin}/>"I'm back"
       </button>
-      <AlertSwitch/>
+      if has_alerts { <AlertSwitch/> }
     </div>
     <div class="stack details">
       <Ahead waiting={waiting}/>

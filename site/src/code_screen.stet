@@ -1,12 +1,29 @@
 // A paper ticket, on its holder's own phone. This has no layout, so it needs no account, and a
 // session that ends doesn't cover it.
 import icons { Icon }
+import router
 import storage
 import widgets/dialog
 import widgets/toasts
+import ../../src/account
 import ./coded_ticket { CodedTicket, CodeForm }
 
 view CodeScreen() at "/code" {
+  live is_stand = await Server.account.is_stand()
+
+  task live { await Server.follow_changes() }
+
+  // A stand mustn't remember a code.
+  task go_to_stand {
+    run while @is_stand
+
+    router.replace("/")
+  }
+
+  if not @is_stand { <RememberedTicket/> }
+}
+
+view RememberedTicket() {
   live remembered = storage.slot<Text?>("code", none, area: :device)
   var refusal: Text? = none
 
@@ -15,18 +32,16 @@ view CodeScreen() at "/code" {
     @refusal = why
   }
 
-  task live { await Server.follow_changes() }
-
   <title>"Your ticket code"</title>
   <div class="shell">
     <header><a class="brand" href="/"><Icon name={icons.footprints}/>"Step Out of Line"</a></header>
     <main class="flow customer">
       if @remembered.value is some(code) {
-        <CodedTicket key={code} code={code} on.unknown={forget(value)}/>
+        <CodedTicket key={code} code={code} has_alerts={true} on.unknown={forget(value)}/>
         <div><button on.click={forget(none)}>"Forget this ticket"</button></div>
       } else {
-        if @refusal is some(why) { <p class="alert warning joining" role="status">{why}</p> }
         <CodeForm
+          refusal={@refusal}
           on.open={
             @remembered.set(value)
             @refusal = none

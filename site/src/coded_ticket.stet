@@ -4,8 +4,8 @@ import ./joining { Farewell }
 import ./layout { Field }
 import ./live_ticket { LiveTicket }
 
-// `on.open` is only sent a code that works. `children` go below the button.
-pub view CodeForm(on.open: Text, children: view()) {
+// `on.open` is only sent a code that works. `refusal` is about the last one that was open.
+pub view CodeForm(refusal: Text?, on.open: Text, children: view()) {
   fn open(code: Text) {
     _ = await Server.standing.by_code(code)
     on.open(code)
@@ -13,6 +13,7 @@ pub view CodeForm(on.open: Text, children: view()) {
 
   <form class="card joining" data-never-store="" on.submit={await open(form)}>
     <h1>"Enter your ticket code"</h1>
+    if refusal is some(why) { <p class="alert warning" role="status">{why}</p> }
     <Field
       label="Ticket code"
       name="code"
@@ -28,7 +29,7 @@ pub view CodeForm(on.open: Text, children: view()) {
 }
 
 // `on.unknown` is sent the server's words once the code has stopped working.
-pub view CodedTicket(code: Text, on.unknown: Text) {
+pub view CodedTicket(code: Text, has_alerts: Bool, on.unknown: Text) {
   live opened = Server.standing.by_code(code)
 
   // Any other failure may pass, and a code that's given up can't be shown again.
@@ -41,7 +42,7 @@ pub view CodedTicket(code: Text, on.unknown: Text) {
   if @opened is some(ticket) and ticket.stage is :ended(_) {
     <Farewell ticket={ticket}/>
   } else if @opened is some(ticket) {
-    <LiveTicket heard={ticket} hold={:code(code)}/>
+    <LiveTicket heard={ticket} hold={:code(code)} has_alerts={has_alerts}/>
   } else {
     <p class="muted">{@opened.failure?.message else "Finding your ticket…"}</p>
   }

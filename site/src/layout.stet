@@ -5,14 +5,19 @@ import widgets/dialog
 import widgets/toasts
 import ../../src/account
 import ./sign_in { SignInAgain }
+import ./stand { Stand }
 
-// Goes around every screen but the public one.
+// Goes around every screen but /screen and /code. A stand shows its own in their place.
 pub view Layout(children: view()) {
+  live is_stand = await Server.account.is_stand()
+
   <title>"Step Out of Line"</title>
   if Server.session_ended { <SignInAgain/> }
 
   // An invisible screen keeps its typing and its scroll position.
-  <div class.signed-out={Server.session_ended}>children()</div>
+  <div class.signed-out={Server.session_ended}>
+    if @is_stand { <Stand/> } else { children() }
+  </div>
   <dialog.ConfirmDialog/>
   <toasts.ToastList/>
 

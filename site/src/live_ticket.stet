@@ -7,17 +7,23 @@ import ./ticket_card { TicketCard }
 import ./ticket_clock { ticket_clock }
 import ./waiting { WaitingHere }
 
-pub view LiveTicket(heard: OwnTicket, hold: Hold) {
+pub view LiveTicket(heard: OwnTicket, hold: Hold, has_alerts: Bool = true) {
   live clock = ticket_clock(heard)
 
   ticket = @clock.ticket else return
 
-  <Alerts ticket={ticket}/>
+  if has_alerts { <Alerts ticket={ticket}/> }
   if ticket.stage is :waiting(waiting) {
     if waiting.away is some(away) {
-      <WaitingAway ticket={ticket} hold={hold} waiting={waiting} away={away}/>
+      <WaitingAway
+        ticket={ticket}
+        hold={hold}
+        waiting={waiting}
+        away={away}
+        has_alerts={has_alerts}
+      />
     } else {
-      <WaitingHere ticket={ticket} hold={hold} waiting={waiting}/>
+      <WaitingHere ticket={ticket} hold={hold} waiting={waiting} has_alerts={has_alerts}/>
     }
   } else if ticket.stage is :called(desk) {
     <TicketCard ticket={ticket} look={:called} headline="Go to desk {desk}">

@@ -9,7 +9,7 @@ import ./stubs { Stubs }
 import ./ticket_card { TicketCard }
 import ./wording
 
-pub view WaitingHere(ticket: OwnTicket, hold: Hold, waiting: Waiting) {
+pub view WaitingHere(ticket: OwnTicket, hold: Hold, waiting: Waiting, has_alerts: Bool) {
   live out_count = waiting.ahead.count(place => not place.is_here)
   live is_next = @out_count == waiting.ahead.size
   live headline: Text = if @is_next { "You're next" } else { "{waiting.ahead.size} ahead of you" }
@@ -26,7 +26,7 @@ pub view WaitingHere(ticket: OwnTicket, hold: Hold, waiting: Waiting) {
         }
       </TicketCard>
       <ClosingWarning waiting={waiting}/>
-      <AlertSwitch/>
+      if has_alerts { <AlertSwitch/> }
     </div>
     <div class="stack details">
       if waiting.places_lost > 0 {

@@ -1,0 +1,1 @@
+.shell > header > .brand { margin-inline: 0 auto }

@@ -1,0 +1,121 @@
+// All that an unattended tablet shows. Nothing here has an address or is stored, so neither Back
+// nor a reload can bring back what someone typed or was shown.
+import browser
+import icons { Icon }
+import notices
+import ../../share/slip { Slip }
+import ../../src/board
+import ../../src/tickets
+import ./coded_ticket { CodedTicket, CodeForm }
+import ./layout { Field }
+import ./printed_slip { PrintedSlip }
+
+const idle_seconds = 60
+
+type Step = choosing | taking | issued(Slip) | entering(refusal: Text?) | opened(code: Text)
+
+var has_been_stand = false
+
+// Stet quotes typing that it thinks was lost, which here would be the last person's. It may do so
+// after the stand has gone, as on Back or when an admin undoes it.
+task drop_quotes {
+  run while @has_been_stand
+  restart on notices.all
+
+  for notice in notices.all {
+    if notice.kind is :text_removed | :unsaved_work { notice.choose(:dismiss) }
+  }
+}
+
+pub view Stand() {
+  var person = 0
+
+  task live { await Server.follow_changes() }
+
+  task note_stand { @has_been_stand = true }
+
+  <title>"Take a ticket"</title>
+  <main class="flow customer">
+    // Each person gets a new view, so a reply that comes late can't reach the next one.
+    <Steps key={@person} on.done={@person += 1}/>
+  </main>
+}
+
+view Steps(on.done) {
+  var step = Step.choosing
+  var touches = 0
+
+  // With `capture`, these hear a dialog too. A keyboard on the screen may send only `input`.
+  task count_touches {
+    window.on_pointerdown(_ => @touches += 1, capture: true)
+    window.on_keydown(_ => @touches += 1, capture: true)
+    window.on_input(_ => @touches += 1, capture: true)
+    await sleep(forever)
+  }
+
+  // Timers stop while a tablet sleeps, so this watches the clock too.
+  task time_out {
+    run while @step is not :choosing
+    restart on @touches
+
+    deadline = Clock.now() + 1s * idle_seconds
+    for _ in 0..idle_seconds {
+      if Clock.now() < deadline { await sleep(1s) }
+    }
+
+    on.done()
+  }
+
+  // The browser may keep a page that's left, and show it again as it was.
+  task end_on_leaving {
+    await Window.wait_for(["popstate", "pagehide"])
+    on.done()
+  }
+
+  match @step {
+    :choosing => <Choices on.choose={@step = value}/>
+    :taking => <TicketForm on.issue={@step = :issued(value)} on.cancel={on.done()}/>
+    :issued(slip) => <div class="card joining">
+      <PrintedSlip slip={slip} heading="You have ticket {slip.number}" on.done={on.done()}/>
+    </div>
+    :entering(refusal) => <CodeForm refusal={refusal} on.open={@step = :opened(value)}>
+      <button type="button" class="big" on.click={on.done()}>"Cancel"</button>
+    </CodeForm>
+    :opened(code) => {
+      <button class="big" on.click={on.done()}>"Done"</button>
+      <CodedTicket code={code} has_alerts={false} on.unknown={@step = :entering(value)}/>
+    }
+  }
+}
+
+view Choices(on.choose: Step) {
+  live numbers = Server.board.numbers()
+
+  <div class="stack joining choices">
+    <h1>"Welcome"</h1>
+    if @numbers?.is_open == false {
+      <p class="alert warning" role="status">"The line is closed to new tickets."</p>
+    }
+    <button class="primary big" on.click={on.choose(:taking)}>
+      <Icon name={icons.ticket}/>"Take a ticket"
+    </button>
+    <button class="big" on.click={on.choose(:entering(none))}>
+      <Icon name={icons.key_round}/>"I have a ticket code"
+    </button>
+  </div>
+}
+
+view TicketForm(on.issue: Slip, on.cancel) {
+  <form
+    class="card joining"
+    data-never-store=""
+    on.submit={on.issue(Slip.from_text(await Server.tickets.issue_at_stand(form)))}
+  >
+    <h1>"Join the line"</h1>
+    <Field label="Your name" name="name" required autofocus autocomplete="off"/>
+    <Field label="What do you need?" name="reason" required autocomplete="off"/>
+    <p class="hint"><Icon name={icons.lock}/>"Only you and the clerks can read this."</p>
+    <button class="primary big"><Icon name={icons.ticket}/>"Take a ticket"</button>
+    <button type="button" class="big" on.click={on.cancel()}>"Cancel"</button>
+  </form>
+}
