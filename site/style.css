@@ -20,7 +20,10 @@ button.big { width: 100%; min-height: 3.25rem; font-size: 1.1rem; font-weight: 6
 .details .stack { gap: .6rem }
 
 .desk { display: grid; grid-template-columns: minmax(0, 1fr); align-items: start; align-content: start; gap: 2rem; width: 100%; max-width: 75rem; margin-inline: auto; padding: 1.5rem 1rem }
-@media (min-width: 62rem) { .desk { grid-template-columns: 21rem minmax(0, 1fr); padding: 2rem } }
+@media (min-width: 62rem) {
+  .desk { grid-template: auto 1fr / 21rem minmax(0, 1fr); row-gap: 1.75rem; padding: 2rem }
+  .desk > .line { grid-area: 1 / 2 / span 2 }
+}
 .described { padding-block: .25rem; overflow-wrap: anywhere }
 td:has(> .described) { grid-column: 1 / -1; flex-basis: 100% }
 td:has(> .described)::before { display: none }

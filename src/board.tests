@@ -2,9 +2,10 @@ import test_tabs { BrowserTab, css, open_tab }
 import server/scenarios { wait }
 import ./main { at, play }
 import ./people { clerk }
-import ./tickets { in_line }
+import ./tickets { in_line, issue_on_paper_until }
 import ./errands
 import ./desk
+import ./hours
 
 with scenarios
 
@@ -39,6 +40,42 @@ test "the public screen follows the line, by numbers alone" with test_tabs {
     expect screen.texts(css(".calls li")) == ["1 Desk 7", "3 Desk 6"]
     for secret in ["annika", "Permit for", "09:30"] {
       expect not screen.received_text().contains(secret)
+    }
+  })
+}
+
+test "the public screen says where to take a ticket, while the line is open" with test_tabs {
+  play(() => {
+    screen = open_tab("/screen")
+    expect screen.is_visible("Take a ticket at https://app.example")
+    clerk("kim").send(Server.hours.set_open(false))
+    wait(2s)
+    expect not screen.has_text(css("footer"), "Take a ticket")
+  })
+}
+
+test "with no SITE_URL, that's the address that the screen was opened at" with test_tabs {
+  scenarios.run(main.main, () => {
+    [said] = open_tab("/screen").texts(css(".address")) else panic("there's one footer")
+    expect said.starts_with("Take a ticket at http") and not said.contains("/screen")
+  })
+}
+
+test "with more than four desks busy, each arrow has room before its desk" with test_tabs {
+  play(() => {
+    issue_on_paper_until(clerk("kim"), 12)
+    for desk_number in 10..20 {
+      _ = clerk("clerk{desk_number}").send(Server.desk.call_next(desk_number))
+    }
+
+    screen = open_tab("/screen")
+    (width, height) = each((1280, 800), (1920, 1080), (390, 800))
+    screen.resize(width, height)
+    (arrows, desks) =
+      (screen.bounding_boxes(css(".calls svg")), screen.bounding_boxes(css(".calls li > span")))
+    expect arrows.size == 10 and not screen.overflows_horizontally(css("html"))
+    for i, arrow in arrows {
+      expect desks[i].x - (arrow.x + arrow.width) >= arrow.height / 4.0
     }
   })
 }

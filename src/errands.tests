@@ -290,6 +290,31 @@ test "a customer sees who may go ahead, then who did, and returns to their place
   })
 }
 
+test "on a phone, one line lies between the return time and the button, and the stubs follow"
+    with test_tabs {
+  play(() => {
+    tab = in_line("ann").open_tab("/")
+    tickets.issue_on_paper_until(clerk("kim"), 61)
+    tab.resize(390, 800)
+    wait(2s)
+    tab.click("20 min")
+    expect tab.texts(css("form > *"))[1..3]
+      == ["3 are likely to go ahead of you", "Step out until 9:20 AM"]
+    (typed, button) = (tab.bounding_box("Return time"), tab.bounding_box("Step out until 9:20 AM"))
+    count = tab.bounding_box(css("form > div", text: "3 are likely to go ahead of you"))
+    expect typed.y < count.y < button.y and count.height < 25.0
+    expect tab.bounding_box(css("[aria-label='Likely to go ahead']")).y > button.y + button.height
+    expect stubs(tab, "Likely to go ahead") == ["2", "3", "4"]
+    expect stubs(tab, "Could go ahead") == List.filled_by(24, i => "{i + 5}") + ["+33 more"]
+
+    tab.click("10 min")
+    expect tab.is_visible("1 is likely to go ahead of you")
+    tab.type("Return time", "09:03")
+    tab.press("tab")
+    expect tab.is_visible("Nobody is likely to go ahead of you")
+  })
+}
+
 test "a late returner who passes you while you're out is among those who went ahead"
     with test_tabs {
   play(() => {

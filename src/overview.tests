@@ -49,6 +49,18 @@ test "a clerk sees who is here, out and late, and works through them" with test_
   })
 }
 
+test "opening and closing come after the line on a phone, and beside it on a computer"
+    with test_tabs {
+  play(() => {
+    (_, tab) = (in_line("ann"), clerk("kim").open_tab("/desk"))
+    (beside, wide_line) = (tab.bounding_box("Close the line"), tab.bounding_box(css("table")))
+    expect beside.x + beside.width < wide_line.x
+    tab.resize(390, 800)
+    (below, narrow_line) = (tab.bounding_box("Close the line"), tab.bounding_box(css("table")))
+    expect below.y > narrow_line.y + narrow_line.height
+  })
+}
+
 test "two clerks who both see Ann as next each get their own customer" with test_tabs {
   play(() => {
     (ann, _) = (in_line("ann"), in_line("bo"))

@@ -35,12 +35,14 @@ p { font-size: 1em }
   white-space: nowrap;
 }
 
-.calls.crowded li:not(:first-child) { font-size: 1.15em }
+.calls.crowded li { column-gap: .35em }
+.calls.crowded li:not(:first-child) { grid-template-columns: auto 1fr auto; justify-items: center; padding-inline: .55em; font-size: 1.15em }
 .calls span { text-align: end }
 .calls li:first-child { grid-column: 1 / -1; background: var(--ticket); color: var(--ticket-ink); font-size: 2.9em }
 .calls li:first-child strong { font-size: 2.3em; font-weight: 800 }
 
 footer { grid-column: 1 / -1; justify-content: space-between; color: #a9b8d0; font-size: .8em }
+footer .address strong { color: #f4f1e8; overflow-wrap: anywhere }
 footer a { display: flex; align-items: center; gap: .4em; color: var(--ticket); font-weight: 700; text-decoration: none }
 
 @media (prefers-reduced-motion: no-preference) {

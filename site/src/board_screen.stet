@@ -2,6 +2,7 @@
 // session that ends doesn't cover it.
 import icons { Icon }
 import ../../src/board { Called }
+import ./app_address { AppAddress }
 import ./chime
 import ./stubs { Stubs }
 
@@ -33,6 +34,7 @@ view BoardScreen() at "/screen" {
     <footer class="row">
       <a href="/"><Icon name={icons.footprints}/>"Step Out of Line"</a>
       if @shown.is_open {
+        <p class="address">"Take a ticket at " <strong><AppAddress/></strong></p>
         <p>"Got an errand? Step out, come back on time and keep your place."</p>
       } else {
         <strong class="warning">"The line is closed to new tickets."</strong>

@@ -14,12 +14,12 @@ view DeskScreen() at "/desk" in Shell {
     <div class="stack details">
       <MyDesk counter={@counter}/>
       <OtherDesks visits={@counter.serving.filter(visit => not visit.is_mine)}/>
-      <Hours counter={@counter}/>
     </div>
-    <div class="stack details">
+    <div class="stack details line">
       <Totals counter={@counter}/>
       <LineTable counter={@counter}/>
     </div>
+    <div class="details"><Hours counter={@counter}/></div>
   </main>
 }
 

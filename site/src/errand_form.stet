@@ -11,8 +11,16 @@ const usual_lengths = [10m, 20m, 30m, 1h]
 // A length keeps up with the clock while the form is open, and a typed time doesn't.
 type Choice = after(Duration) | by(Moment)
 
-// `minute` is the server's time. `preview` is drawn for the return time that's chosen.
-pub view ErrandForm(ticket_id: Int, hold: Hold, minute: Moment, preview: view(Moment), on.done) {
+// `minute` is the server's time. `summary` and `preview` are drawn for the return time that's
+// chosen, above and below the button.
+pub view ErrandForm(
+  ticket_id: Int,
+  hold: Hold,
+  minute: Moment,
+  summary: view(Moment),
+  preview: view(Moment),
+  on.done,
+) {
   var choice = Choice.after(20m)
   live back_at = match @choice {
     :after(length) => minute + length
@@ -46,11 +54,12 @@ pub view ErrandForm(ticket_id: Int, hold: Hold, minute: Moment, preview: view(Mo
         on.change={if next_moment_at(value, minute) is some(moment) { @choice = :by(moment) }}
       />
     </div>
-    preview(@back_at)
+    summary(@back_at)
     <button class="primary big">
       <Icon name={icons.footprints}/>"Step out until {locale.moment_time(@back_at)}"
     </button>
     <p class="hint">"Each full {wording.minutes(lateness.time_per_place)} late costs one place."</p>
+    preview(@back_at)
   </form>
 }
 

@@ -38,6 +38,7 @@ pub view WaitingHere(ticket: OwnTicket, hold: Hold, waiting: Waiting, has_alerts
       <div class="card stack">
         <h2>"Got an errand?"</h2>
         <ErrandForm ticket_id={ticket.id} hold={hold} minute={waiting.minute}>
+          view summary(back_at) { <LikelyCount waiting={waiting} back_at={back_at}/> }
           view preview(back_at) { <WhoMayGoAhead waiting={waiting} back_at={back_at}/> }
         </ErrandForm>
       </div>
@@ -63,13 +64,27 @@ pub view Ahead(waiting: Waiting) {
   </div>
 }
 
-pub view WhoMayGoAhead(waiting: Waiting, back_at: Moment) {
-  live found = forecast.overtakers(
+fn overtakers(waiting: Waiting, back_at: Moment) -> forecast.Overtakers {
+  forecast.overtakers(
     waiting.ahead,
     waiting.behind,
     waiting.time_per_call,
     back_at - waiting.minute,
   )
+}
+
+view LikelyCount(waiting: Waiting, back_at: Moment) {
+  live subject: Text = match overtakers(waiting, back_at).likely.size {
+    0 => "Nobody is"
+    1 => "1 is"
+    count => "{count} are"
+  }
+
+  if back_at > waiting.minute { <div>"{@subject} likely to go ahead of you"</div> }
+}
+
+pub view WhoMayGoAhead(waiting: Waiting, back_at: Moment) {
+  live found = overtakers(waiting, back_at)
 
   <div class="stack">
     // Once they're overdue, there's no telling how long they'll be.
