@@ -3,6 +3,7 @@ import calls
 import server/backend { Tx, User }
 import ./access
 import ./line { Errand, Ticket }
+import ./rules
 import ./state { State }
 
 const longest_errand = 2h
@@ -115,6 +116,11 @@ spec fn is_back(was: Ticket, from: Int, places_lost: Int?, db: State) -> Bool {
 }
 
 fn end_errand(edit db: State, position: Size, now: Moment) -> Int? {
+  // These rules have the hardest proofs, so they're proved here once, for both ways of coming back.
+  claim rules.lets_nobody_overtake(old db.line, db.line, now)
+  claim rules.charges_in_full(old db.line, db.line, now)
+  claim rules.keeps_lists_for_errands(old db, db)
+
   if db.line.tickets[position].is_here() { return none }
   id = db.line.tickets[position].id
   places_lost = db.line.come_back(position, now)

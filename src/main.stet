@@ -49,6 +49,9 @@ claim never uses line.Line.come_back except [errands.come_back, errands.come_bac
 // Nothing disables an account but this mutation, whose claim says when it may.
 claim never uses members.disable except [people.set_disabled]
 
+// Nothing gives an account a role but these two, whose claims leave out stands.
+claim never uses members.set_role except [people.set_role, people.Invitation.save]
+
 fn main() {
   system.private_file_modes()  // so that this machine's other users can't read what it saves
   host = settings.host("HOST") else "127.0.0.1"

@@ -68,6 +68,8 @@ data Invitation { name: UserName, email: Text, role: Role }
 
 Invitation is backend.Change {
   fn save(self, staff: Staff, edit db: State, edit tx: Tx) {
+    claim before members.set_role(_, id, rank) { rank == 0 or not (old db).stands.has(id) }
+
     if @role is not :customer { roles.check_at_least(staff.role, :admin) }
     member = password_reset.invite(edit tx, @email, members.as_staff(staff), database)
     check_may_have_role(db, member.id, @role)
@@ -88,6 +90,10 @@ export mutation withdraw(staff: Staff, edit db: State, edit tx: Tx, id: Text) {
 }
 
 export mutation set_role(staff: Staff, edit db: State, edit tx: Tx, id: Text, role: Role) {
+  claim before members.set_role(_, given_to, rank) {
+    rank == 0 or not (old db).stands.has(given_to)
+  }
+
   roles.check_at_least(staff.role, :admin)
   check_may_have_role(db, id, role)
   members.set_role(edit tx, id, role.rank(), members.as_staff(staff), database)
@@ -101,6 +107,10 @@ fn check_may_have_role(db: State, id: Str, role: Role) {
 
 // A stand is an unattended tablet, at which anyone can take a paper ticket.
 export mutation set_stand(staff: Staff, edit db: State, edit tx: Tx, id: Text, is_stand: Bool) {
+  claim if succeeds and is_stand {
+    (old tx).members.get(id) is some(it) and it.role < Role.clerk.rank()
+  }
+
   roles.check_at_least(staff.role, :admin)
   member = tx.members.get(id) else fail calls.not_found()
   if not is_stand {

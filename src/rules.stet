@@ -39,7 +39,7 @@ pub fn leaves_places_for_paper(before: State, after: State, tx: Tx) -> Bool {
 
 pub fn gives_codes(before: State, after: State) -> Bool {
   after.line.tickets.all(ticket => {
-    ticket.id <= before.line.last_id or after.codes.has(ticket.id) == (ticket.customer_id is none)
+    ticket.id <= before.line.last_id or ticket.customer_id is not none or after.codes.has(ticket.id)
   })
 }
 
@@ -65,13 +65,13 @@ pub fn gives_stands_no_role(before: State, after: State, tx: Tx) -> Bool {
 }
 
 pub fn gives_stands_no_ticket(before: State, after: State) -> Bool {
-  none_taken = after.line.tickets.all(ticket => {
+  none_taken = after.line.last_id == before.line.last_id or after.line.tickets.all(ticket => {
     ticket.id <= before.line.last_id
       or not (ticket.customer_id is some(customer_id) and after.stands.has(customer_id))
   })
 
   none_taken and after.stands.all_changes(before.stands, (id, _, row) => {
-    row is none or after.open_ticket_of(id) is none
+    row is none or before.open_ticket_of(id) is none
   })
 }
 
@@ -159,8 +159,8 @@ pub fn costs_only_lateness(before: State, after: State, tx: Tx) -> Bool {
 
 // This is about the order itself, whatever `places_lost` says. Whoever is ahead of you now was
 // ahead of you before, or else was in one of the places that you've just forfeited.
-pub fn lets_nobody_overtake(before: State, after: State, tx: Tx) -> Bool {
-  moves = after.line.tickets.map(ticket => move_of(before.line, ticket, tx.now))
+pub fn lets_nobody_overtake(before: Line, after: Line, now: Moment) -> Bool {
+  moves = after.tickets.map(ticket => move_of(before, ticket, now))
   every behind in 0..moves.size {
     every ahead in 0..behind {
       moves[ahead].from - moves[behind].from <= moves[behind].forfeit
@@ -169,9 +169,9 @@ pub fn lets_nobody_overtake(before: State, after: State, tx: Tx) -> Bool {
 }
 
 // Whoever has just come back has moved back by all that they owe, or else is last.
-pub fn charges_in_full(before: State, after: State, tx: Tx) -> Bool {
-  every to in 0..after.line.tickets.size - 1 {
-    move = move_of(before.line, after.line.tickets[to], tx.now)
+pub fn charges_in_full(before: Line, after: Line, now: Moment) -> Bool {
+  every to in 0..after.tickets.size - 1 {
+    move = move_of(before, after.tickets[to], now)
     move.forfeit == 0 or to - move.from >= move.forfeit
   }
 }

@@ -121,11 +121,16 @@ pub State is saved_state.Stored {
       tx.keeps_rule("only lateness costs a place", rules.costs_only_lateness(before, after, tx))
     proved require for_lateness
 
-    in_order =
-      tx.keeps_rule("nothing else moves anyone back", rules.lets_nobody_overtake(before, after, tx))
+    in_order = tx.keeps_rule(
+      "nothing else moves anyone back",
+      rules.lets_nobody_overtake(before.line, after.line, tx.now),
+    )
     proved require in_order
 
-    in_full = tx.keeps_rule("lateness is charged in full", rules.charges_in_full(before, after, tx))
+    in_full = tx.keeps_rule(
+      "lateness is charged in full",
+      rules.charges_in_full(before.line, after.line, tx.now),
+    )
     proved require in_full
 
     times_kept =
@@ -205,9 +210,8 @@ pub State is saved_state.Stored {
       tx.keeps_rule("only an admin makes or undoes a stand", rules.keeps_stands(before, after, tx))
     proved require by_admin
 
-    no_role =
-      tx.keeps_rule("a stand is never a clerk", rules.gives_stands_no_role(before, after, tx))
-    proved require no_role
+    // A proof can't tell which roles a change has set, so people.stet has claims for this.
+    tx.guard_rule("a stand is never a clerk", rules.gives_stands_no_role(before, after, tx))
 
     no_ticket =
       tx.keeps_rule("a stand holds no ticket", rules.gives_stands_no_ticket(before, after))

@@ -321,6 +321,25 @@ test "only an admin makes or undoes a stand" {
   expect broken_by(user_id, db => db.stands.remove("door")) == rule
 }
 
+// The rule that's broken by giving an account this role, if any.
+fn broken_by_role(role: Role, was_stand: Bool, is_stand: Bool) -> Text? {
+  var before = State {}, after = State {}
+  var tx = saved_state.fake_tx("admin", noon, Role.admin.rank())
+  id = members.add_account(edit tx, "ann@example.com", members.no_password(), database).id
+  members.set_role(edit tx, id, role.rank(), members.allowed_by_app(), database)
+  if was_stand { before.stands.put(id, ()) }
+  if is_stand { after.stands.put(id, ()) }
+  saved_state.run_rules(before, after, edit tx)
+  tx.broken_rule.map(rule => "{rule.text()}")
+}
+
+test "a stand is never a clerk" {
+  (role, was_stand) = (each(Role.clerk, :admin), each(false, true))
+  expect broken_by_role(:customer, was_stand, true) is none
+  expect broken_by_role(role, was_stand, false) is none
+  expect broken_by_role(role, was_stand, true) == "a stand is never a clerk"
+}
+
 test "a stand holds no ticket" {
   rule = "a stand holds no ticket"
   expect broken_by("door", db => issue(edit db, "door", "door")) == rule
