@@ -20,6 +20,7 @@ fn try_clerks_calls(outsiders: [TestClient], ids_in_line: List<Int>) {
     _ = outsider.post_call(Server.desk.finish(2))
     _ = outsider.post_call(Server.desk.mark_no_show(2))
     _ = outsider.post_call(Server.desk.stop_waiting_for(2))
+    _ = outsider.post_call(Server.tickets.replace_code(2))
     _ = outsider.post_call(Server.hours.end_day(Seen.of(ids_in_line)))
   }
 }
@@ -128,7 +129,9 @@ test "neither a stand nor another ticket's code tells a name, a reason or a retu
       _ = outsider.post_call(Server.standing.by_code(code))
       _ = outsider.post_call(Server.errands.come_back_by_code(code))
       _ = outsider.post_call(Server.errands.step_out_by_code(code, at("09:40")))
-      _ = outsider.post_call(Server.tickets.replace_code(2))
+      _ = outsider.post_call(Server.errands.step_out(2, at("09:40")))
+      _ = outsider.post_call(Server.errands.come_back(2))
+      _ = outsider.post_call(Server.tickets.leave(2))
     }
 
     try_clerks_calls([door, phone], [1, 2])
