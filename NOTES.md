@@ -48,6 +48,7 @@ The line:
 - "New code" is for a paper ticket that's in the line, and changes nothing else about it. A paper ticket that an earlier release saved has no code until then.
 - A printed slip has just the number, the code and the app's address. That address is SITE_URL, or else the one that the page was opened at. The public screen shows it too, while the line is open.
 - An account can't be made a stand while it holds a ticket, in line or at a desk. A clerk has to be made a customer first, and a stand has to be undone before it's given a role. The codes that a stand issued outlast it.
+- A clerk may disable a stand, as they may a customer, but only an admin may withdraw its invitation.
 - A stand offers "Take a ticket" and "I have a ticket code", with no navigation, signing out or alerts. It returns to those on "Done", on "Cancel" in a form, or after 60 seconds without a touch or a key. It never remembers a code, and neither Back nor a reload brings back anything that was typed or shown.
 - If an admin disables someone who holds a ticket, the ticket stays.
 - A new server's line is open. Closing it stops new tickets, including paper ones, and those in line are still served. They can still step out, but their screens warn that they may then be turned away.

@@ -39,5 +39,6 @@ td:has(> .described)::before { display: none }
 .sign-in-again::backdrop { background: var(--background) }
 fieldset[name=code] { display: contents }
 
-/* A slip is printed by itself. The desk behind it has other people's reasons. */
+/* A slip is printed by itself. The desk behind it has other people's reasons. The build warns
+   that this selector is slow, but it only applies on paper. */
 @media print { body:has(.slip) :not(:has(.slip), .slip, .slip *) { display: none !important } }
