@@ -1,7 +1,7 @@
 # Notes
 
 ## Open questions
-None.
+- **May a customer's or a stand's quote leave out someone who is half an hour late?** The ticket on quoting a range leaves out anyone "known to be" that late. But a quote that falls at 09:40 tells whoever is watching that the ticket that's out was due at 09:10, and the rules below keep a return time from them. So only /desk leaves such people out. Every other quote counts them until they come back, leave or are marked a no-show, and its high end can be above /desk's until then. A yes would mean loosening the rules for a customer, a code and a stand.
 
 ## Rules that must always hold
 Who may see and do what:
@@ -30,6 +30,8 @@ The line:
 15. Someone is listed as having gone ahead of me if, and only if, they were called from behind me during this errand.
 16. Every new paper ticket has a code, and an account's ticket never has one. Only a clerk can replace a code, and the old one then stops working at once.
 17. A code is shown once. It's never in /log or the server's log.
+18. The low end of a quoted wait is one turn for each person ahead who is here, and one more. The high end is never below it.
+19. An estimate never changes anyone's place, or who is called.
 
 ## Other rules
 - A reason has up to 140 characters, and can't be edited.
@@ -45,16 +47,22 @@ The line:
 - A code is ten random letters and digits, without 0, O, 1, I or L, in two groups of five. Case, spaces and hyphens don't matter when it's entered.
 - A code works until four hours after its ticket ends. Wrong, replaced and expired codes all get "We don't know that code.", and wrong tries never lock anyone out.
 - A device remembers one code, whoever signs in or out, until "Forget this ticket" is pressed or the code stops working.
+- "Forget this ticket" asks first, unless the ticket has ended. The question says "It stays in the line." only while that's so. If the ticket can't be loaded, it still asks, without a number.
 - "New code" is for a paper ticket that's in the line, and changes nothing else about it. A paper ticket that an earlier release saved has no code until then.
 - A printed slip has just the number, the code and the app's address. That address is SITE_URL, or else the one that the page was opened at. The public screen shows it too, while the line is open.
+- On a 16:9 display, the public screen fits all 20 desks' calls and its footer without scrolling.
 - An account can't be made a stand while it holds a ticket, in line or at a desk. A clerk has to be made a customer first, and a stand has to be undone before it's given a role. The codes that a stand issued outlast it.
 - A clerk may disable a stand, as they may a customer, but only an admin may withdraw its invitation.
 - A stand offers "Take a ticket" and "I have a ticket code", with no navigation, signing out or alerts. It returns to those on "Done", on "Cancel" in a form, or after 60 seconds without a touch or a key. It never remembers a code, and neither Back nor a reload brings back anything that was typed or shown.
+- Above those choices, while the line is open, a stand shows "In line now" and "Likely wait" as an account sees them before joining.
 - If an admin disables someone who holds a ticket, the ticket stays.
 - A new server's line is open. Closing it stops new tickets, including paper ones, and those in line are still served. They can still step out, but their screens warn that they may then be turned away.
 - Ending the day turns away whoever is left, and starts the numbers again from 1. The line has to be closed and the desks free. Nothing ends or restarts by itself at midnight.
 - The day may end while someone is out. The clerk's question says how many are out and not yet due, and the latest of their return times. Someone is due from their return time on. If someone has stepped out while the question was open, accepting asks it again.
 - Estimates use the average visit of the last hour, or five minutes if there was none, shared among the clerks who are serving or have served in the last ten minutes. They ignore a visit of over two hours, as one that was left open by mistake.
+- A wait is quoted as a range, whose high end also counts those ahead who are out. At /desk it leaves out anyone who is half an hour late or more. The screens for joining and waiting don't know who that is, even if a clerk is using them.
+- Each end of a range is rounded up to a minute, and is at least one. It reads "About 10–20 min", or "About 50 min–1 h 10 min" once the high end reaches an hour, or as one figure if the rounded ends are equal.
+- "You're next" and who is likely to go ahead count only those who are here.
 - For four hours after their ticket ends, a customer is told how it ended.
 - Alerts have to be switched on after each reload, and need the page to stay open. Without a connection, the countdown and the reminder to head back go on, up to a minute or so behind.
 - The log keeps names and reasons for good. Its days are in the clerk's time zone, and its averages cover those who were served, with errands counted as waiting.
