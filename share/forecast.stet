@@ -1,4 +1,5 @@
 // Estimates that are made from what anyone can see of the line.
+import time
 
 pub data Place { key number: Int, is_here: Bool }
 
@@ -6,6 +7,20 @@ pub data Place { key number: Int, is_here: Bool }
 pub fn wait_behind(ahead: [Place], time_per_call: Duration) -> Duration {
   time_per_call * (ahead.count(place => place.is_here) + 1)
 }
+
+// A wait as it's shown: `low` if none of those ahead who are out is back in time, and `high` if
+// they all are.
+pub data Quote { low: time.Milliseconds, high: time.Milliseconds }
+
+pub fn quote(ahead: [Place], time_per_call: Duration) -> Quote {
+  Quote {
+    low: whole_minutes(wait_behind(ahead, time_per_call)),
+    high: whole_minutes(time_per_call * (ahead.size + 1)),
+  }
+}
+
+// An estimate is rounded up, so that it's never "0 min".
+fn whole_minutes(length: Duration) -> Duration { max(1m, length.round_up(1m)) }
 
 // Anyone who is behind you may be called while you're out. These are the same people, divided by
 // whether their turn is likely to come in that time.
@@ -40,8 +55,12 @@ test "those behind you take the turns that come before you're back, if they're h
   expect overtakers(ahead, behind, 5m, 20m).likely.map(place => place.number) == [3, 5]
 }
 
-test "only those who are here add to a wait" {
+test "those who are out add only to the high end of a wait" {
   ahead = [Place { number: 1, is_here: false }, Place { number: 2, is_here: true }]
   expect wait_behind(ahead, 4m) == 8m
   expect wait_behind([], 4m) == 4m
+  expect quote(ahead, 4m) == Quote { low: 8m, high: 12m }
+  expect quote(ahead, 100s) == Quote { low: 4m, high: 5m }
 }
+
+expect [0s, 60s, 61s].map(whole_minutes) == [1m, 1m, 2m]

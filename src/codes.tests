@@ -319,7 +319,7 @@ pub fn enter_code(tab: BrowserTab, code: Str) {
   tab.click("Open my ticket")
 }
 
-fn phone_with(code: Str) -> BrowserTab {
+pub fn phone_with(code: Str) -> BrowserTab {
   phone = open_tab("/code", browser: "phone")
   enter_code(phone, code)
   phone

@@ -163,7 +163,7 @@ test "on the second day, each button still acts on the ticket that it shows" wit
 
     tab = kim.open_tab("/desk")
     tab.click("Call next")
-    expect tab.texts(css("dd")) == ["0", "1", "About 3 min"]  // Two clerks share five minutes.
+    expect tab.texts(css("dd")) == ["0", "1", "About 3–5 min"]  // Two clerks share five minutes.
     tab.click("Actions for desk 2")
     tab.click("Finish their visit")
     wait(2s)

@@ -1,8 +1,8 @@
 // The whole counter, as a clerk sees it.
 import fields
-import time
 import server/backend { Now, Staff, User }
-import ../share/forecast
+import ../share/forecast { Quote }
+import ../share/lateness
 import ./access
 import ./account
 import ./board
@@ -22,7 +22,7 @@ pub Queued is fields.Fields
 pub data Overview {
   serving: List<Serving>,
   line: List<Queued>,
-  wait: time.Milliseconds,
+  wait: Quote,
   minute: Moment,
   is_open: Bool,
 }
@@ -33,10 +33,20 @@ export query current(clerk: Staff, db: State, now: Now) -> Overview {
   Overview {
     serving: visits.map(visit => serving(db, user, visit)),
     line: db.line.tickets.map(ticket => queued(db, user, ticket)),
-    wait: forecast.wait_behind(board.places_of(db.line.tickets), pace.time_per_call(db, now)),
+    wait: newcomers_wait(db.line.tickets, pace.time_per_call(db, now), now),
     minute: now.round_down(1m),
     is_open: db.is_open,
   }
+}
+
+// Those who are long overdue seldom come back. Only a clerk's quote may leave them out, since the
+// minute at which it falls gives away their return time.
+fn newcomers_wait(tickets: [Ticket], time_per_call: Duration, now: Moment) -> Quote {
+  expected = tickets.filter(ticket => {
+    not (ticket.errand is some(errand) and lateness.is_long_overdue(errand.back_at, now))
+  })
+
+  forecast.quote(board.places_of(expected), time_per_call)
 }
 
 pub fn customer_of(db: State, user: User, ticket: Ticket) -> Customer {

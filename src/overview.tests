@@ -25,7 +25,7 @@ test "a clerk sees who is here, out and late, and works through them" with test_
     _ = cy.send(Server.errands.come_back(3))
 
     tab = kim.open_tab("/desk")
-    expect tab.texts(css("dd")) == ["3", "2", "About 20 min"]
+    expect tab.texts(css("dd")) == ["3", "2", "About 20–30 min"]
     expect rows(tab) == [
       "1 (out) ann Permit for ann 9:00 AM Back by 9:45 AM",
       "2 (out) bo Permit for bo 9:00 AM 12 min late",

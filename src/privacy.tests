@@ -55,6 +55,26 @@ test "only clerks and the customer can tell a return time" {
   })
 }
 
+// Bo is behind the ticket and Di has none, so both are quoted a wait that depends on it.
+test "no quoted wait tells a customer, a code or a stand that someone is half an hour late" {
+  set_time_limit(5m)
+  two_worlds.run(play, worlds => {
+    (ann, bo, di, (door, _), phone) =
+      (in_line("ann"), in_line("bo"), joined("di"), stand(), anonymous())
+    code = at_stand(door).code
+    _ = worlds.secretly_either(
+      owner: ann,
+      outsiders: [bo, di, door, phone],
+      () => ann.post_call(Server.errands.step_out(1, at("09:05"))),
+      () => ann.post_call(Server.errands.step_out(1, at("10:47"))),
+    )
+
+    wait_until("09:40")
+    _ = phone.post_call(Server.standing.by_code(code))
+    try_clerks_calls([bo, di, door, phone], [1, 2, 3])
+  })
+}
+
 test "only clerks and the customer can tell the reason for a visit" {
   set_time_limit(5m)
   (is_called, is_finished) = each((false, false), (true, false), (true, true))

@@ -41,18 +41,18 @@ test "a newcomer signs up, takes a ticket, moves up, is called and is thanked" w
     ann.send(Server.errands.step_out(1, at("10:00")))
     tab = open_tab("/")
     join_by_form(tab, "di")
-    expect tab.texts(css("dd")) == ["3", "About 15 min"]
+    expect tab.texts(css("dd")) == ["3", "About 15–20 min"]
     tab.type("What do you need?", "Replace a lost card")
     tab.click("Take a ticket")
     expect tab.texts(css("h1")) == ["Your ticket 4"] and tab.is_visible("Replace a lost card")
-    expect news(tab) == ["3 ahead of you", "About 15 min to go."]
+    expect news(tab) == ["3 ahead of you", "About 15–20 min to go."]
     expect stubs(tab, "Ahead of you") == ["1 (out)", "2", "3"]
 
     _ = kim.send(Server.desk.call_next(6))
     wait(2m)
     kim.send(Server.desk.finish(2))
     wait(2s)
-    expect news(tab) == ["2 ahead of you", "About 4 min to go."]
+    expect news(tab) == ["2 ahead of you", "About 4–6 min to go."]
     _ = desk.serve_next(kim)
     wait(2s)
     expect news(tab) == ["You're next", "Unless someone ahead of you comes back first."]

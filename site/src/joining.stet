@@ -46,7 +46,7 @@ pub view Farewell(ticket: OwnTicket) {
 
 view LineNow(places: List<Place>) {
   live time_per_call = Server.board.time_per_call()
-  live wait = @time_per_call.map(gap => wording.estimate(forecast.wait_behind(places, gap)))
+  live wait = @time_per_call.map(gap => wording.estimate(forecast.quote(places, gap)))
 
   <dl class="stats">
     <div><dt>"In line now"</dt><dd>"{places.size}"</dd></div>

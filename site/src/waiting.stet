@@ -18,7 +18,7 @@ pub view WaitingHere(ticket: OwnTicket, hold: Hold, waiting: Waiting, has_alerts
     <div class="stack">
       <TicketCard ticket={ticket} look={:here} headline={@headline}>
         if not @is_next {
-          "{wording.estimate(forecast.wait_behind(waiting.ahead, waiting.time_per_call))} to go."
+          "{wording.estimate(forecast.quote(waiting.ahead, waiting.time_per_call))} to go."
         } else if @out_count > 0 {
           "Unless someone ahead of you comes back first."
         } else {

@@ -1,4 +1,5 @@
 // Phrases that several screens use.
+import ../../share/forecast { Quote }
 
 // Whole minutes, as in "12 min" or "1 h 5 min".
 pub fn minutes(length: Duration) -> Text {
@@ -12,10 +13,21 @@ pub fn minutes(length: Duration) -> Text {
   }
 }
 
-// An estimate is rounded up, so that it's never "0 min".
-pub fn estimate(length: Duration) -> Text { "About {minutes(max(1m, length.round_up(1m)))}" }
+pub fn estimate(wait: Quote) -> Text {
+  if wait.low == wait.high {
+    "About {minutes(wait.low)}"
+  } else if wait.high < 1h {
+    "About {wait.low / 1m}–{minutes(wait.high)}"
+  } else {
+    "About {minutes(wait.low)}–{minutes(wait.high)}"
+  }
+}
 
 pub fn places(count: Int) -> Text { count.with_noun("place", "places") }
 
 expect [-1m, 59s, 59m, 1h, 125m].map(minutes) == ["0 min", "0 min", "59 min", "1 h", "2 h 5 min"]
-expect [0s, 61s].map(estimate) == ["About 1 min", "About 2 min"]
+expect estimate(Quote { low: 1m, high: 1m }) == "About 1 min"
+expect estimate(Quote { low: 65m, high: 65m }) == "About 1 h 5 min"
+expect estimate(Quote { low: 58m, high: 59m }) == "About 58–59 min"
+expect estimate(Quote { low: 59m, high: 1h }) == "About 59 min–1 h"
+expect estimate(Quote { low: 1h, high: 125m }) == "About 1 h–2 h 5 min"
