@@ -7,7 +7,7 @@ import ./desk
 import ./errands
 import ./line { Ticket }
 import ./main { at, play, wait_until }
-import ./people { clerk }
+import ./people { clerk, stand }
 import ./standing { news }
 import ./state { Call, Entry, Outcome, Visit }
 import ./tickets { in_line, issue_on_paper_until, on_paper }
@@ -88,24 +88,24 @@ test "a range allows for those who are out, and narrows as they come back"
   play(() => {
     (kim, ann, bo, cy) = (clerk("kim"), in_line("ann"), in_line("bo"), in_line("cy"))
     (third, fourth) = (cy.open_tab("/"), phone_with(on_paper(kim).code))
-    newcomers = [joined("di").open_tab("/"), kim.open_tab("/desk")]
+    newcomers = [joined("di").open_tab("/"), stand().0.open_tab("/"), kim.open_tab("/desk")]
     ann.send(Server.errands.step_out(1, at("09:20")))
     bo.send(Server.errands.step_out(2, at("09:15")))
     wait(2s)
     expect news(fourth) == ["3 ahead of you", "About 10–20 min to go."]
     expect news(third) == ["You're next", "Unless someone ahead of you comes back first."]
-    expect quotes(newcomers) == List.filled(2, Text("About 15–25 min"))
+    expect quotes(newcomers) == List.filled(3, Text("About 15–25 min"))
 
     wait_until("09:10")
     _ = ann.send(Server.errands.come_back(1))
     wait(2s)
     expect news(fourth) == ["3 ahead of you", "About 15–20 min to go."]
-    expect quotes(newcomers) == List.filled(2, Text("About 20–25 min"))
+    expect quotes(newcomers) == List.filled(3, Text("About 20–25 min"))
 
     _ = bo.send(Server.errands.come_back(2))
     wait(2s)
     expect news(fourth) == ["3 ahead of you", "About 20 min to go."]
-    expect quotes(newcomers) == List.filled(2, Text("About 25 min"))
+    expect quotes(newcomers) == List.filled(3, Text("About 25 min"))
   })
 }
 
@@ -115,7 +115,10 @@ test "both ends have their units once the high end reaches an hour" with scenari
     issue_on_paper_until(kim, 10)
     (eleventh, twelfth, _) = (in_line("ann"), in_line("bo"), in_line("cy"))
     for id in 1..=4 { kim.send(Server.errands.step_out(id, at("09:30"))) }
-    expect joined("di").open_tab("/").texts(css("dd")) == ["13", "About 50 min–1 h 10 min"]
+    for newcomer in [joined("di"), stand().0] {
+      expect newcomer.open_tab("/").texts(css("dd")) == ["13", "About 50 min–1 h 10 min"]
+    }
+
     expect news(twelfth.open_tab("/"))[1] == "About 40 min–1 h to go."
     expect news(eleventh.open_tab("/"))[1] == "About 35–55 min to go."
   })
@@ -139,18 +142,20 @@ test "only the desk stops counting someone who is half an hour late, and they ke
     (kim, ann, _, cy) = (clerk("kim"), in_line("ann"), in_line("bo"), in_line("cy"))
     ann.send(Server.errands.step_out(1, at("09:10")))
     wait_until("09:39")
-    (tabs, third) = ([kim.open_tab("/desk"), joined("di").open_tab("/")], cy.open_tab("/"))
+    tabs = [kim.open_tab("/desk"), joined("di").open_tab("/"), stand().0.open_tab("/")]
+    third = cy.open_tab("/")
     wait(at("09:40") - 1s - Clock.now())
-    expect quotes(tabs) == ["About 15–20 min", "About 15–20 min"]
+    expect quotes(tabs) == List.filled(3, Text("About 15–20 min"))
 
     wait(4s)
-    expect quotes(tabs) == ["About 15 min", "About 15–20 min"] and numbers_in_line() == [1, 2, 3]
+    expect quotes(tabs) == ["About 15 min", "About 15–20 min", "About 15–20 min"]
+    expect numbers_in_line() == [1, 2, 3]
     expect news(third) == ["2 ahead of you", "About 10–15 min to go."]
 
     wait_until("09:41")
     _ = ann.send(Server.errands.come_back(1))
     wait(2s)
-    expect quotes(tabs) == ["About 20 min", "About 20 min"] and numbers_in_line() == [2, 3, 1]
+    expect quotes(tabs) == List.filled(3, Text("About 20 min")) and numbers_in_line() == [2, 3, 1]
   })
 }
 

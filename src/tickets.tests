@@ -229,6 +229,25 @@ test "a stand shows just its two choices, at any address" with test_tabs {
   })
 }
 
+test "a stand shows the line and a likely wait, but only while the line is open" with test_tabs {
+  play(() => {
+    (kim, tab) = (clerk("kim"), stand().0.open_tab("/"))
+    (figures, closed) = (css("dt, dd"), "The line is closed to new tickets.")
+    expect tab.texts(figures) == ["In line now", "0", "Likely wait", "About 5 min"]
+    kim.send(Server.hours.set_open(false))
+    scenarios.wait(2s)
+    expect tab.is_visible(closed) and tab.texts(figures) == [] and shows_choices(tab)
+    kim.send(Server.hours.set_open(true))
+    scenarios.wait(2s)
+    expect tab.texts(figures) == ["In line now", "0", "Likely wait", "About 5 min"]
+    expect not tab.is_visible(closed)
+
+    take_ticket(tab, "Ms Roy", "Parking permit")
+    tab.click("Done")
+    expect tab.texts(css("dd")) == ["1", "About 10 min"]
+  })
+}
+
 test "people take tickets at the stand, step out and come back, and leave nothing behind"
     with test_tabs {
   set_time_limit(120s)

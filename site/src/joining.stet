@@ -44,7 +44,7 @@ pub view Farewell(ticket: OwnTicket) {
   </p>
 }
 
-view LineNow(places: List<Place>) {
+pub view LineNow(places: List<Place>) {
   live time_per_call = Server.board.time_per_call()
   live wait = @time_per_call.map(gap => wording.estimate(forecast.quote(places, gap)))
 

@@ -4,9 +4,10 @@ import browser
 import icons { Icon }
 import notices
 import ../../share/slip { Slip }
-import ../../src/board
+import ../../src/board { Board }
 import ../../src/tickets
 import ./coded_ticket { CodedTicket, CodeForm }
+import ./joining { LineNow }
 import ./layout { Field }
 import ./printed_slip { PrintedSlip }
 
@@ -30,6 +31,9 @@ task drop_quotes {
 pub view Stand() {
   var person = 0
 
+  // This outlasts each person, so that the figures don't appear under the next one's finger.
+  live numbers = Server.board.numbers()
+
   task live { await Server.follow_changes() }
 
   task note_stand { @has_been_stand = true }
@@ -37,11 +41,11 @@ pub view Stand() {
   <title>"Take a ticket"</title>
   <main class="flow customer">
     // Each person gets a new view, so a reply that comes late can't reach the next one.
-    <Steps key={@person} on.done={@person += 1}/>
+    <Steps key={@person} numbers={@numbers} on.done={@person += 1}/>
   </main>
 }
 
-view Steps(on.done) {
+view Steps(numbers: Board?, on.done) {
   var step = Step.choosing
   var touches = 0
 
@@ -73,7 +77,7 @@ view Steps(on.done) {
   }
 
   match @step {
-    :choosing => <Choices on.choose={@step = value}/>
+    :choosing => <Choices numbers={numbers} on.choose={@step = value}/>
     :taking => <TicketForm on.issue={@step = :issued(value)} on.cancel={on.done()}/>
     :issued(slip) => <div class="card joining">
       <PrintedSlip slip={slip} heading="You have ticket {slip.number}" on.done={on.done()}/>
@@ -88,12 +92,12 @@ view Steps(on.done) {
   }
 }
 
-view Choices(on.choose: Step) {
-  live numbers = Server.board.numbers()
-
+view Choices(numbers: Board?, on.choose: Step) {
   <div class="stack joining choices">
     <h1>"Welcome"</h1>
-    if @numbers?.is_open == false {
+    if numbers is some(shown) and shown.is_open {
+      <LineNow places={shown.places}/>
+    } else if numbers is not none {
       <p class="alert warning" role="status">"The line is closed to new tickets."</p>
     }
     <button class="primary big" on.click={on.choose(:taking)}>
