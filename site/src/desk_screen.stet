@@ -4,7 +4,7 @@ import ./desk_panel { MyDesk, OtherDesks }
 import ./hours_panel { Hours }
 import ./layout { Shell }
 import ./line_table { LineTable }
-import ./wording
+import ./quoted_wait { QuotedWait }
 
 view DeskScreen() at "/desk" in Shell {
   live counter = await Server.overview.current()
@@ -27,6 +27,6 @@ view Totals(counter: Overview) {
   <dl class="stats">
     <div><dt>"Here"</dt><dd>"{counter.line.count(it => it.back_at is none)}"</dd></div>
     <div><dt>"Stepped out"</dt><dd>"{counter.line.count(it => it.back_at is not none)}"</dd></div>
-    <div><dt>"Newcomer's wait"</dt><dd>{wording.estimate(counter.wait)}</dd></div>
+    <div><dt>"Newcomer's wait"</dt><dd><QuotedWait wait={counter.wait}/></dd></div>
   </dl>
 }

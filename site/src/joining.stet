@@ -5,7 +5,7 @@ import ../../src/board
 import ../../src/standing { Outcome, OwnTicket }
 import ../../src/tickets
 import ./layout { Field }
-import ./wording
+import ./quoted_wait { QuotedWait }
 
 table farewell(outcome: Outcome) -> Str {
   :served      => "Your visit is finished. Thank you for waiting."
@@ -46,11 +46,14 @@ pub view Farewell(ticket: OwnTicket) {
 
 pub view LineNow(places: List<Place>) {
   live time_per_call = Server.board.time_per_call()
-  live wait = @time_per_call.map(gap => wording.estimate(forecast.quote(places, gap)))
+  live wait = @time_per_call.map(gap => forecast.quote(places, gap))
 
-  <dl class="stats">
+  <dl class="stats line-now">
     <div><dt>"In line now"</dt><dd>"{places.size}"</dd></div>
-    <div><dt>"Likely wait"</dt><dd>{@wait else "…"}</dd></div>
+    <div>
+      <dt>"Likely wait"</dt>
+      <dd>if @wait is some(wait) { <QuotedWait wait={wait}/> } else { "…" }</dd>
+    </div>
   </dl>
 }
 
