@@ -1,5 +1,6 @@
 import calls { Seen }
 import tasks
+import test_server
 import test_tabs { BrowserTab, css, open_tab }
 import server/scenarios { TestClient, anonymous, checkpoint, kill, start, wait }
 import ../share/slip { Slip }
@@ -365,11 +366,88 @@ test "a phone with no account follows a paper ticket, from its code to the desk"
     expect news(phone)[0] == "Go to desk 2"
 
     phone.click("Forget this ticket")
+    phone.click("Forget it")
     phone.reload()
     expect phone.is_visible("Ticket code") and not phone.is_visible("Renew a permit")
     for half in slip.code.split('-') {
       expect not since.was_logged(half) and not since.was_logged(half.lower_ascii())
     }
+  })
+}
+
+const needs_code = "You'll need its code to open it again."
+
+fn question(tab: BrowserTab) -> List<Text> { tab.texts(css("dialog :is(h2, p, button)")) }
+
+test "a phone asks before it forgets a ticket, unless that has ended" with test_tabs {
+  play(() => {
+    kim = clerk("kim")
+    hours.begin_second_day(kim)
+    code = on_paper(kim).code
+    phone = phone_with(code)
+    if each(false, true) { phone.click("Step out until 9:20 AM") }
+    phone.click("Forget this ticket")
+    expect question(phone)
+      == ["Forget ticket 1?", "It stays in the line. {needs_code}", "Keep it", "Forget it"]
+    phone.click("Keep it")
+    phone.click("Forget this ticket")
+    phone.press("escape")
+    expect question(phone) == []
+    phone.reload()
+    expect phone.texts(css("h1")) == ["Your ticket 1"]
+
+    phone.click("Forget this ticket")
+    phone.click("Forget it")
+    expect phone.is_visible("Ticket code") and numbers_in_line() == [1]
+    enter_code(phone, code)
+    expect phone.texts(css("h1")) == ["Your ticket 1"] and question(phone) == []
+
+    _ = anonymous().send(Server.errands.come_back_by_code(code))
+    id = kim.send(Server.desk.call_next(1))
+    wait(2s)
+    phone.click("Forget this ticket")
+    expect question(phone) == ["Forget ticket 1?", needs_code, "Keep it", "Forget it"]
+    phone.click("Keep it")
+
+    kim.send(Server.desk.finish(id))
+    wait(2s)
+    phone.click("Forget this ticket")
+    expect question(phone) == [] and phone.is_visible("Ticket code")
+    phone.reload()
+    expect phone.is_visible("Ticket code")
+  })
+}
+
+test "the question follows a ticket that's called, and goes with a code that's replaced"
+    with test_tabs {
+  play(() => {
+    kim = clerk("kim")
+    phone = phone_with(on_paper(kim).code)
+    phone.click("Forget this ticket")
+    if each(false, true) {
+      _ = kim.send(Server.desk.call_next(1))
+      wait(2s)
+      expect question(phone) == ["Forget ticket 1?", needs_code, "Keep it", "Forget it"]
+      phone.click("Forget it")
+    } else {
+      _ = kim.send(Server.tickets.replace_code(1))
+      wait(2s)
+      expect phone.is_visible(unknown)
+    }
+
+    expect question(phone) == [] and phone.is_visible("Ticket code")
+  })
+}
+
+test "a phone still asks if it can't load its ticket" with test_tabs {
+  play(() => {
+    phone = phone_with(on_paper(clerk("kim")).code)
+    phone.set_network(:lost_request(test_server.every_time), only: "/_calls/standing/by_code")
+    phone.reload()
+    phone.click("Forget this ticket")
+    expect question(phone) == ["Forget this ticket?", needs_code, "Keep it", "Forget it"]
+    phone.click("Forget it")
+    expect phone.is_visible("Ticket code")
   })
 }
 

@@ -6,6 +6,7 @@ import storage
 import widgets/dialog
 import widgets/toasts
 import ../../src/account
+import ../../src/standing { OwnTicket }
 import ./coded_ticket { CodedTicket, CodeForm }
 
 view CodeScreen() at "/code" {
@@ -37,8 +38,9 @@ view RememberedTicket() {
     <header><a class="brand" href="/"><Icon name={icons.footprints}/>"Step Out of Line"</a></header>
     <main class="flow customer">
       if @remembered.value is some(code) {
-        <CodedTicket key={code} code={code} has_alerts={true} on.unknown={forget(value)}/>
-        <div><button on.click={forget(none)}>"Forget this ticket"</button></div>
+        <CodedTicket key={code} code={code} has_alerts={true} on.unknown={forget(value)}>
+          view footer(ticket) { <ForgetButton ticket={ticket} on.forget={forget(none)}/> }
+        </CodedTicket>
       } else {
         <CodeForm
           refusal={@refusal}
@@ -54,4 +56,35 @@ view RememberedTicket() {
   </div>
   <dialog.ConfirmDialog/>
   <toasts.ToastList/>
+}
+
+// A code can't be shown again, so this asks first unless the ticket is known to have ended.
+view ForgetButton(ticket: OwnTicket?, on.forget) {
+  var is_asking = false
+  live subject: Text = if ticket is some(known) { "ticket {known.number}" } else { "this ticket" }
+  live is_in_line = ticket?.stage is some(:waiting(_))
+
+  // As a task, the question follows a ticket that's called meanwhile, and goes when its code does.
+  task ask {
+    run while @is_asking
+    restart on @subject, @is_in_line
+
+    reassurance = if @is_in_line { "It stays in the line. " } else { "" }
+    is_sure = await dialog.confirm(
+      "Forget {@subject}?",
+      detail: "{reassurance}You'll need its code to open it again.",
+      accept: "Forget it",
+      decline: "Keep it",
+      is_destructive: true,
+    )
+
+    if is_sure { on.forget() }
+    @is_asking = false
+  }
+
+  fn forget_or_ask() {
+    if ticket?.stage is some(:ended(_)) { on.forget() } else { @is_asking = true }
+  }
+
+  <div><button on.click={forget_or_ask()}>"Forget this ticket"</button></div>
 }

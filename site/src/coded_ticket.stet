@@ -1,5 +1,5 @@
 // Entering a code, and the ticket that it opens.
-import ../../src/standing
+import ../../src/standing { OwnTicket }
 import ./joining { Farewell }
 import ./layout { Field }
 import ./live_ticket { LiveTicket }
@@ -28,8 +28,9 @@ pub view CodeForm(refusal: Text?, on.open: Text, children: view()) {
   </form>
 }
 
-// `on.unknown` is sent the server's words once the code has stopped working.
-pub view CodedTicket(code: Text, has_alerts: Bool, on.unknown: Text) {
+// `on.unknown` is sent the server's words once the code has stopped working. `footer` is given
+// none until the ticket has loaded.
+pub view CodedTicket(code: Text, has_alerts: Bool, footer: view(OwnTicket?), on.unknown: Text) {
   live opened = Server.standing.by_code(code)
 
   // Any other failure may pass, and a code that's given up can't be shown again.
@@ -46,4 +47,5 @@ pub view CodedTicket(code: Text, has_alerts: Bool, on.unknown: Text) {
   } else {
     <p class="muted">{@opened.failure?.message else "Finding your ticket…"}</p>
   }
+  footer(@opened)
 }
