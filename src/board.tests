@@ -1,8 +1,8 @@
 import test_tabs { BrowserTab, css, open_tab }
 import server/scenarios { wait }
-import ./main { at, play }
-import ./people { clerk }
-import ./tickets { in_line, issue_on_paper_until }
+import ./main { at, play, play_at }
+import ./people { clerk, stand }
+import ./tickets { in_line, issue_on_paper_until, on_paper }
 import ./errands
 import ./desk
 import ./hours
@@ -77,5 +77,44 @@ test "with more than four desks busy, each arrow has room before its desk" with 
     for i, arrow in arrows {
       expect desks[i].x - (arrow.x + arrow.width) >= arrow.height / 4.0
     }
+  })
+}
+
+// The screen has this many calls, and they and its footer fit a 16:9 display.
+fn expect_fit(screen: BrowserTab, call_count: Int) {
+  for (width, height) in [(1920, 1080), (1280, 720)] {
+    screen.resize(width, height)
+    (calls, footer) = (screen.bounding_boxes(css(".calls li")), screen.bounding_box(css("footer")))
+    expect calls.size == call_count and calls.all(call => call.y + call.height <= footer.y)
+    expect footer.y + footer.height <= F64(height)
+    expect screen.bounding_box(css("html")).height <= F64(height)
+    expect not screen.overflows_horizontally(css("html"))
+  }
+}
+
+test "with all 20 desks busy, the calls and the footer fit, and a short range is one figure"
+    with test_tabs {
+  set_time_limit(120s)
+  play(() => {
+    clerks = List.filled_by(20, i => clerk("clerk{i}"))
+    issue_on_paper_until(clerks[0], 22)
+    for i, it in clerks { _ = it.send(Server.desk.call_next(i + 1)) }
+    clerks[0].send(Server.errands.step_out(21, at("09:20")))
+    expect stand().0.open_tab("/").texts(css("dd")) == ["2", "About 1 min"]
+    expect clerks[0].open_tab("/desk").texts(css("dd")) == ["1", "1", "About 1 min"]
+    expect_fit(open_tab("/screen"), 20)
+  })
+}
+
+test "they still fit with numbers past 1000, full lists, and an address that needs a second line"
+    with test_tabs {
+  set_time_limit(5m)
+  play_at("https://queue.customer-services.example-borough.example", () => {
+    clerks = List.filled_by(20, i => clerk("clerk{i}"))
+    while on_paper(clerks[0]).number < 1000 { _ = desk.serve_next(clerks[0]) }
+    issue_on_paper_until(clerks[0], 1050)
+    for i, it in clerks { _ = it.send(Server.desk.call_next(i + 1)) }
+    for id in 1020..1030 { clerks[0].send(Server.errands.step_out(id, at("10:00"))) }
+    expect_fit(open_tab("/screen"), 20)
   })
 }

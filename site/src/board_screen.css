@@ -1,9 +1,10 @@
 /* Everything is sized in ems of the screen's width, so that it fills a display of any size. */
 .board {
   --stub-size: 1.65em;
+  --stub-padding: .3em; /* so that a row still has four once numbers reach 1000 */
   display: grid;
   grid-template: 1fr auto / 7fr 5fr;
-  gap: 1.2em 2.2em;
+  gap: .9em 2.2em;
   min-height: 100dvh;
   padding: 1.6em 2em 1.2em;
   background: #0f1b30;
@@ -20,7 +21,9 @@ p { font-size: 1em }
 .waiting { --ticket: #2a4068; --ticket-ink: white }
 
 .calls { display: grid; gap: .6em; margin: 0; padding: 0; list-style: none }
-.calls.crowded { grid-template-columns: repeat(3, 1fr) }
+
+/* Twenty calls take eight rows, which have to leave room for the footer. */
+.calls.crowded { grid-template-columns: repeat(3, 1fr); row-gap: .45em }
 
 .calls li {
   display: grid;
@@ -36,9 +39,10 @@ p { font-size: 1em }
 }
 
 .calls.crowded li { column-gap: .35em }
-.calls.crowded li:not(:first-child) { grid-template-columns: auto 1fr auto; justify-items: center; padding-inline: .55em; font-size: 1.15em }
+.calls.crowded li:not(:first-child) { grid-template-columns: auto 1fr auto; justify-items: center; padding: .22em .55em; font-size: 1.15em }
 .calls span { text-align: end }
 .calls li:first-child { grid-column: 1 / -1; background: var(--ticket); color: var(--ticket-ink); font-size: 2.9em }
+.calls.crowded li:first-child { font-size: 2.5em }
 .calls li:first-child strong { font-size: 2.3em; font-weight: 800 }
 
 footer { grid-column: 1 / -1; justify-content: space-between; color: #a9b8d0; font-size: .8em }

@@ -7,7 +7,7 @@
   place-items: center;
   min-width: 3em;
   height: 1.9em;
-  padding-inline: .5em;
+  padding-inline: var(--stub-padding, .5em);
   border-radius: .25em;
   background: var(--ticket);
   color: var(--ticket-ink);
