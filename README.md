@@ -4,7 +4,7 @@ A walk-in queue where you can leave for an errand and keep your place. [NOTES.md
 
 - **Customers** take a ticket on their phone, see who may go ahead if they step out, and press "I'm back" when they return.
 - **Walk-ins** need no account. They get a paper ticket with a code, from a clerk or a stand, and enter that at /code to do the same.
-- **A stand** is an unattended tablet at the door, signed in to an account of its own. It issues paper tickets and opens codes.
+- **A stand** is an unattended tablet at the door, signed in to an account of its own. It shows the likely wait, issues paper tickets and opens codes.
 - **Clerks** call the next person at /desk, look after paper tickets and replace their codes, close the line, and read each day's /log.
 - **The waiting room** watches /screen, which needs no account and shows only numbers.
 - **Admins** are clerks who also give roles and make stands, at /people. Any admin can demote or disable another.
@@ -37,7 +37,9 @@ Then open http://127.0.0.1:8081, and sign in as that admin. To be a customer too
 | Nobody holds two tickets, and a clerk or a desk has one customer | Proved of a new server, and that every change keeps it so |
 | You can always step out for up to two hours if you're here, and come back while you're still in line. A free clerk at a free desk can call whenever someone is here | Proved that those mutations don't refuse, by account or by code. That they don't panic, and that other fair requests go through, are only tested |
 | Your saved list of who went ahead has just those who were called from behind you, and lasts just as long as that errand | Proved for every change. That your screen shows that list is only tested, as is its guess about calls that an earlier release saved |
-| Everyone behind you is counted among those who may go ahead | Proved for the function that divides them into "likely" and "could". That the screens show the right things is otherwise only tested, including every estimate |
+| Everyone behind you is counted among those who may go ahead | Proved for the function that divides them into "likely" and "could". That the screens show the right things is otherwise only tested |
+| A quoted wait's low end counts those ahead who are here, and its high end all who are ahead, so it's never the lower. At /desk, the high end leaves out just those who are half an hour late or more | Proved for the two functions that work out a range. The time per turn, what each screen passes to them, and the wording are only tested |
+| An estimate never changes anyone's place, or who is called | The rules above are proved for every change, and the compiler checks that on the server only queries work out the pace or a wait |
 
 | Codes and stands | How we know |
 |-|-|
@@ -61,6 +63,8 @@ The last three stop at the exports that are named in src/privacy.stet, and say n
 - The other exports, including a stand's "Take a ticket" and any that's added later.
 - That a return time isn't copied somewhere public, and stays hidden once its ticket is in the log.
 - That email addresses stay hidden.
+
+Outside /desk, a page works out its quote from the queries in that table, so the quote can't allow for who is late. NOTES.md has an open question on that.
 
 The proofs trust Stet's store and sign-in, including that no account gets the id "clerks", and take it that nobody can guess a code or find one from its SHA-256 hash. Races, lost replies, crashes, the warnings at closing time and the rest of the management of accounts are only tested. No test listens to the chime.
 

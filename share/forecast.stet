@@ -13,10 +13,21 @@ pub fn wait_behind(ahead: [Place], time_per_call: Duration) -> Duration {
 pub data Quote { low: time.Milliseconds, high: time.Milliseconds }
 
 pub fn quote(ahead: [Place], time_per_call: Duration) -> Quote {
+  claim result.low == time_for(ahead.count(place => place.is_here), time_per_call)
+  claim result.high == time_for(ahead.size, time_per_call)
+
+  // Whatever the pace, nobody is quoted a range that runs backwards, or no wait at all.
+  claim 1m <= result.low <= result.high
+
   Quote {
     low: whole_minutes(wait_behind(ahead, time_per_call)),
     high: whole_minutes(time_per_call * (ahead.size + 1)),
   }
+}
+
+// A turn for each of those ahead and one more, rounded up to a minute.
+pub spec fn time_for(count_ahead: Size, time_per_call: Duration) -> Duration {
+  max(1m, (time_per_call * (count_ahead + 1)).round_up(1m))
 }
 
 // An estimate is rounded up, so that it's never "0 min".

@@ -13,11 +13,14 @@ import server/http
 import server/members
 import server/private_rows
 import server/saved_state
+import ../share/forecast
 import ./access
+import ./board
 import ./errands
 import ./history
 import ./line
 import ./overview
+import ./pace
 import ./people
 import ./privacy
 import ./routes
@@ -45,6 +48,17 @@ claim never uses access.request_by_code except [routes.add_reason_readers]
 // Nothing starts or ends an errand but these mutations, whose claims say what they save.
 claim never uses line.Line.step_out except [errands.step_out, errands.step_out_by_code]
 claim never uses line.Line.come_back except [errands.come_back, errands.come_back_by_code]
+
+// Only these queries make an estimate, so none can move anyone or decide who is called.
+claim never uses pace.time_per_call except [
+  board.time_per_call,
+  overview.current,
+  standing.mine,
+  standing.by_code,
+]
+
+claim never uses board.time_per_call except [board.add_routes]
+claim never uses forecast.wait_behind except [overview.current]
 
 // Nothing disables an account but this mutation, whose claim says when it may.
 claim never uses members.disable except [people.set_disabled]

@@ -42,6 +42,12 @@ export query current(clerk: Staff, db: State, now: Now) -> Overview {
 // Those who are long overdue seldom come back. Only a clerk's quote may leave them out, since the
 // minute at which it falls gives away their return time.
 fn newcomers_wait(tickets: [Ticket], time_per_call: Duration, now: Moment) -> Quote {
+  spec here = tickets.count(ticket => ticket.errand is none)
+  spec overdue = tickets.count(ticket => ticket.errand is some(it) and now - it.back_at >= 30m)
+  claim result.low == forecast.time_for(here, time_per_call)
+  claim result.high == forecast.time_for(tickets.size - overdue, time_per_call)
+  claim result.low <= result.high
+
   expected = tickets.filter(ticket => {
     not (ticket.errand is some(errand) and lateness.is_long_overdue(errand.back_at, now))
   })

@@ -52,7 +52,9 @@ pub view LineNow(places: List<Place>) {
     <div><dt>"In line now"</dt><dd>"{places.size}"</dd></div>
     <div>
       <dt>"Likely wait"</dt>
-      <dd>if @wait is some(wait) { <QuotedWait wait={wait}/> } else { "…" }</dd>
+      <dd>
+        if @wait is some(wait) { <QuotedWait wait={wait}/> } else { "…" }
+      </dd>
     </div>
   </dl>
 }

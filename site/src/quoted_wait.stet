@@ -7,6 +7,7 @@ pub view QuotedWait(wait: Quote) {
   live words = wording.estimate(wait)
 
   (start, high_end) = @words.cut_text("–")
+
   {start}
   if high_end is some(rest) { "–" <span style.white-space="nowrap">{rest}</span> }
 }
