@@ -17,56 +17,60 @@ Then open http://127.0.0.1:8081, and sign in as that admin. To be a customer too
 
 ## What's proved, and what's only tested
 
-"Every change" is any that the server can make, including by a mutation that's added later. Those rules are also checked as each change is saved.
+The proofs cover the server, and the arithmetic of estimates. That a button sends the right request, and that a screen shows the right thing, are only tested, and [REVIEWS.md](REVIEWS.md) lists the bugs that are known there. You're back when the server hears "I'm back", so an outage can make you late.
+
+"Every change" is any that the server can make, including by code that's added later.
 
 | The line | How we know |
 |-|-|
 | Whoever is called was the first in line who is here | Proved for every change |
 | Unless you've been late on this ticket, everyone ahead of you joined before you | Proved for every change |
-| Coming back late moves you back one place for each full five minutes, or to the end. Nothing else puts anyone ahead of you in the line, even if you've been late before | Proved for every change, of the order itself |
+| Coming back late moves you back one place for each full five minutes, or to the end. Nothing else puts anyone ahead of you in the line, even if you've been late before | Proved for every change |
 | Your return time can't change while you're out | Proved for every change |
-| The return time that's saved is the one you gave, rounded up to a minute | Proved from the time that the server receives. That the page sends the time you picked is only tested |
+| The return time that's saved is the one you gave, rounded up to a minute | Proved for both ways of stepping out |
 | No ticket is called twice, so two clerks never get the same one | Proved for every change |
-| Only a clerk calls a ticket, ends a visit, or opens or closes the line. Only its holder steps out or comes back, or, if it's on paper, a clerk or whoever gives its current code | Proved for every change |
-| Nobody else can take you out of the line, except to call you, once you're half an hour late, or by closing it and ending the day for everyone. A clerk can always remove a paper ticket | Proved for every change |
-| If a clerk gives up on you while you're out, that's refused once you're back or have been called | Proved for that mutation. That the page sends the right one is only tested |
+| Only a clerk calls a ticket, ends a visit, or opens or closes the line | Proved for every change |
+| Only a ticket's holder steps out or comes back. A paper ticket is held by the clerks and by whoever gives its current code | Proved for every change |
+| Only its holder can take a ticket out of the line, except that a clerk can call it, give up on it once it's half an hour late, or end the day for everyone | Proved for every change |
+| A clerk who gives up waiting for you is refused if you've just come back or been called | Proved for that request |
 | A ticket keeps its holder and its number, and is always in the line, at a desk or in the log, which is never rewritten | Proved for every change |
 | A ticket is logged only as it ends, and as served only if it was at a desk | Proved for every change |
-| While you hold a ticket, in line or at a desk, only an admin can disable you | Proved for the one mutation that disables an account, and the compiler checks that there's no other |
-| Only a clerk's paper ticket can make the line longer than 450 | Proved for every change. It's also proved that an open line isn't called full before then, or before 500 for a clerk's. The order of the refusals is only tested |
+| While you hold a ticket, in line or at a desk, only an admin can disable you | Proved for the one request that disables an account, and the compiler checks that there's no other |
+| Only a clerk's paper ticket can make the line longer than 450 | Proved for every change. It's also proved that an open line has room until 450, and until 500 for a clerk's paper ticket |
 | Nobody holds two tickets, and a clerk or a desk has one customer | Proved of a new server, and that every change keeps it so |
-| You can always step out for up to two hours if you're here, and come back while you're still in line. A free clerk at a free desk can call whenever someone is here | Proved that those mutations don't refuse, by account or by code. That they don't panic, and that other fair requests go through, are only tested |
-| Your saved list of who went ahead has just those who were called from behind you, and lasts just as long as that errand | Proved for every change. That your screen shows that list is only tested, as is its guess about calls that an earlier release saved |
-| Everyone behind you is counted among those who may go ahead | Proved for the function that divides them into "likely" and "could". That the screens show the right things is otherwise only tested |
-| A quoted wait's low end counts those ahead who are here, and its high end all who are ahead, so it's never the lower. At /desk, the high end leaves out just those who are half an hour late or more | Proved for the two functions that work out a range. The time per turn, what each screen passes to them, and the wording are only tested |
-| An estimate never changes anyone's place, or who is called | The rules above are proved for every change, and the compiler checks that on the server only queries work out the pace or a wait |
+| You can step out for up to two hours if you're here, and come back while you're still in line, unless an admin has disabled you. A free clerk at a free desk can call whenever someone is here | Proved that those requests aren't refused, by account or by code. That they don't crash is only tested, as is that you can always take a ticket or leave, and that a clerk can always remove a paper ticket |
+| Your saved list of who went ahead has just those who were called from behind you, and lasts just as long as that errand | Proved for every change. Calls that an earlier release saved are guessed at, which is only tested |
+| Everyone behind you is counted among those who may go ahead | Proved for the function that divides them into "likely" and "could" |
+| A quoted wait's low end counts those ahead who are here. Its high end also counts those who are out, except that /desk leaves out anyone who is half an hour late or more. The high end is never below the low | Proved for the two functions that work out a range. The time per turn, and finding who is ahead of you, are only tested |
+| An estimate never changes anyone's place, or who is called | Follows from the first three rules, which leave an estimate no say |
 
 | Codes and stands | How we know |
 |-|-|
 | Every new paper ticket gets a code, no other ticket is given one, and only a clerk replaces one | Proved for every change. "New code" is also proved to change nothing else |
 | A code works only while it's its ticket's current one, and until four hours after that has ended | Proved for the one function that looks a code up. How a code is drawn, and that only case, spaces and hyphens are ignored, are only tested |
-| A stand can add a paper ticket, and needs the code to change it | Proved for every change |
+| A stand can't change a ticket without its code, even one that it issued | Proved for every change |
 | Only an admin makes or undoes a stand. An account that holds a ticket isn't made one, and a stand doesn't get one | Proved for every change |
-| A stand is never a clerk or an admin | Checked as every change is saved, and proved of the three mutations that give a role or make a stand |
-| A code isn't on the server's disk or in its log, and a stand's screen keeps nothing of the last person | Only tested |
+| A stand is never a clerk or an admin | Checked as every change is saved, and proved of the three requests that give a role or make a stand |
+| A code isn't on the server's disk or in its log | Only tested |
+| A stand's screen keeps nothing of the last person | Only tested, for their name, reason and code. An error message does stay, and a stand whose session has ended remembers a code as a phone does (see REVIEWS.md) |
 
 | Privacy | How we know |
 |-|-|
 | Your reason is saved as yours, or as the clerks' if it's on paper, and never changes hands | Proved for every change |
-| Your reason is saved nowhere else | Proved for all three ways of taking a ticket. The compiler checks that only four queries can read it back: your own screen's, a code's, the desk's and the log's. It also checks that no other file's route or job calls them, and that nothing in their own three files saves a change, or uses a file or the network. It wouldn't stop one of those from printing a reason to the server's log |
-| Only clerks and you can read your reason. On paper, you are whoever has its current code | Proved for the two functions that those queries read it by |
-| The public screen tells nothing of a name, a reason, or the return time of anyone in line | Proved for both of its queries |
-| A customer is told nothing of anyone else's | Proved for their own screen's query, and for the replies and refusals when they join, step out, come back or leave |
-| A code tells nothing of anyone else's | Proved for its screen's query, and for the replies and refusals when it steps out, comes back or leaves |
+| Your reason is saved nowhere else | Proved for all three ways of taking a ticket. The compiler checks that it's only read back for your own screen, a code's, /desk and /log, and that their code can't save it or send it elsewhere. That code could still print it to the server's log |
+| Only clerks and you can read your reason. On paper, you are whoever has its current code | Proved for the only two functions that can read one |
+| A visitor isn't told a name, a reason, or the return time of anyone in line | Proved for the public screen's numbers, and for the time per turn |
+| A customer isn't told anyone else's name, reason or return time | Proved for their own screen, and for the replies and refusals when they join, step out, come back or leave |
+| Nor is someone who has a code | Proved for that ticket's screen, and for the replies and refusals when it steps out, comes back or leaves |
 
-The last three stop at the exports that are named in src/privacy.stet, and say nothing of panics or of how long a reply takes. These are only tested, by playing a scene with two different secrets and comparing every reply:
-- The other exports, including a stand's "Take a ticket" and any that's added later.
+The last three are about one reply at a time. Someone who keeps watching can see a late ticket move back, and so tell roughly when it was due. They also say nothing of a crash, or of how long a reply takes. These are only tested, by playing a scene with two different secrets and comparing every reply:
+- Any other request, including a stand's "Take a ticket" and any that's added later.
 - That a return time isn't copied somewhere public, and stays hidden once its ticket is in the log.
 - That email addresses stay hidden.
 
-Outside /desk, a page works out its quote from the queries in that table, so the quote can't allow for who is late. NOTES.md has an open question on that.
+Since return times are private, only /desk's quote can allow for who is late. NOTES.md has an open question on that.
 
-The proofs trust Stet's store and sign-in, including that no account gets the id "clerks", and take it that nobody can guess a code or find one from its SHA-256 hash. Races, lost replies, crashes, the warnings at closing time and the rest of the management of accounts are only tested. No test listens to the chime.
+The proofs trust Stet's store and sign-in, including that no account gets the id "clerks", and take it that nobody can guess a code or find one from its SHA-256 hash. Requests that arrive together, lost replies, restarts, the warnings at closing time and the rest of the management of accounts are only tested. No test listens to the chime.
 
 ## Reading the code
 
