@@ -40,3 +40,38 @@ These are already settled in NOTES.md, and are here only so that their cost is k
 - Someone whom an admin disables while they're out can't come back, and is passed over.
 - Ending the day turns away someone who is out and not yet due.
 - A late return shows on the public screen as a move, which gives the return time to within five minutes.
+
+## 2027-01-08, a second look, at 4a19bfc
+
+The code is the same as above, so those bugs are still there.
+
+### What I tried
+- **The released server:** 10,000 ended tickets, a line of 500 with half of them out, and 450 simulated phones following their codes from one address. None was refused, a call reached the public screen in 0.3 seconds, and that day's /log opened in under two.
+- **The page, in scenes and in Chromium:** each role's links, moving between screens with no signal, an upgrade from c766d1e under five open screens, plain HTTP on a local name, a full disk, and a server's clock that's put back. Also the keyboard, dark mode, narrow phones, five languages and time zones, the chime's switch, paging as the line shrinks, Back after signing out, repeated invitations, and random presses.
+- **Not tried:** Docker and backups, since `stet deploy` lacks a tool here.
+
+I found nothing wrong on the server. These three bugs are on the page.
+
+### Bugs
+**1. A customer's "My ticket" link never works.**
+- **Input:** Sign in as any customer, press "Account", and then press "My ticket". On a phone, that's the first of the three tabs along the bottom.
+- **Right answer:** Their ticket, or "Join the line" if they have none. A clerk's "My ticket" does that.
+- **What it did:** It stayed on /account and said nothing, however often I pressed. Someone who was out couldn't reach "I'm back" that way, though the logo still led there. In Chromium, each press threw an error. In a scene, `tab.click("My ticket")` panicked with "this link has data that doesn't fit in its address, such as an empty part of its path".
+
+**2. After Back with no signal, the countdown can be five minutes slow, and tell someone who is late that they aren't.**
+- **Input:** Tickets 1 to 3 are in line. 1 has an account, and steps out until 09:20. At 09:14:40 they press "Screen", and ten seconds later they lose their signal. At 09:19:20 they press the browser's Back.
+- **Right answer:** "1 min left" then, and "You're 5 min late" at 09:25, give or take a minute. NOTES.md says that without a connection, the countdown and the reminder go on "up to a minute or so behind".
+- **What it did:** It said "6 min left". At 09:25:10 it said "1 min left. We're holding your place.", and pressing "I'm back" as the signal returned cost a place. With alerts on, "Time to head back" came at 09:20:20, when they were already due. It showed the same notice about being out of date as it does when the countdown is right. The released build in Chromium was as slow.
+- **Also:** If the signal goes first, and they then press "Screen" or "Account" and go Back, there's no countdown or return time at all until it returns. The screen says just "The server can't be reached. Please try again." A ticket at /code did that too, after its logo and Back.
+
+**3. /people can't find a stand by its role, and counts it as a customer.** This one is small.
+- **Input:** There's an admin, a customer and a stand. The admin searches /people for `stand`.
+- **Right answer:** The stand, since its Role cell says "stand", and `clerk` finds the clerks that way.
+- **What it did:** It said "No results". `customer` listed the stand, and the Role filter offered "Customer 2", "Clerk 0" and "Admin 1". `disabled` didn't find a row that said "customer, disabled" either.
+
+### For the owner to decide
+I saw each of these, and each could hurt someone, though the rules allow it.
+1. **Alerts stop on the app's other screens.** A customer switched them on, stepped out, and pressed "Screen" to watch the line. They got neither the reminder nor their call, and the same went for "Account". The switch says "Keep this page open", which they may think they have. Should alerts follow them?
+2. **One short visit sets every quote for up to an hour.** The day's first visit took ten seconds, and the stand then quoted "About 4 min" with 20 in line. It still did half an hour later, when the only clerk was still on the second visit and nobody had moved. Should a visit that's under way count, or a pace need several?
+3. **"Make customer" leaves a stand's tablet signed in, as a customer.** It offered "Join the line" to the next walk-in, and ten minutes later still showed "Eviction notice" and "Leave the line" to anyone who passed. Should undoing a stand sign it out?
+4. **A visit that's left open overnight spoils /log's averages.** With that one and a visit of five minutes, the next day showed "Average visit 12 h 2 min". Estimates ignore a visit of over two hours. Should /log too?
