@@ -424,3 +424,67 @@ test "a stand is refused near a full line and at a closed one, and still opens a
     expect tab.is_visible(unknown) and not tab.is_visible("Parking permit")
   })
 }
+
+// ## A stand whose session has ended
+
+const signed_out = "This stand is signed out. Please ask a clerk."
+
+fn expect_signed_out(tab: BrowserTab) {
+  expect tab.is_visible(signed_out)
+  expect tab.texts(css("a, label, main button, dialog button")) == ["Email", "Password", "Sign in"]
+}
+
+test "a stand that's signed out says so, and only offers signing in" with test_tabs {
+  play(() => {
+    (admin, (door, door_id)) = (account.signed_in("admin"), stand())
+    (code, tab) = (on_paper(admin, reason: "Eviction notice").code, door.open_tab("/"))
+    admin.send(Server.people.set_disabled(door_id, true))
+    scenarios.wait(90s)
+    expect_signed_out(tab)
+    if each(false, true) {
+      tab.reload()
+      expect_signed_out(tab)
+      for address in ["/code", "/forgot-password", "/nowhere"] {
+        tab.visit(address)
+        expect_signed_out(tab)
+      }
+    }
+
+    expect codes.phone_with(code).is_visible("Eviction notice")
+    admin.send(Server.people.set_disabled(door_id, false))
+    account.sign_in_by_form(tab, "door", "a-password")
+    expect shows_choices(tab)
+  })
+}
+
+test "a tablet stops being a stand once someone else signs in on it" with test_tabs {
+  play(() => {
+    (_, (door, door_id)) = (clerk("kim"), stand())
+    tab = door.open_tab("/")
+    account.signed_in("admin").send(Server.people.set_disabled(door_id, true))
+    scenarios.wait(90s)
+    if each(false, true) { tab.reload() }
+    expect_signed_out(tab)
+    account.sign_in_by_form(tab, "kim", "a-password")
+    tab.click("Sign out")
+    expect tab.is_visible("Create an account") and not tab.is_visible(signed_out)
+    tab.click("I have a ticket code")
+    expect tab.is_visible("Ticket code")
+  })
+}
+
+test "a customer whose session ends isn't told that it's a stand, even if it once was"
+    with test_tabs {
+  play(() => {
+    (admin, was_stand) = (account.signed_in("admin"), each(false, true))
+    (ann, ann_id) = if was_stand { stand("ann") } else { people.invited("ann") }
+    tab = ann.open_tab("/")
+    admin.send(Server.people.set_stand(ann_id, false))
+    scenarios.wait(5s)
+    admin.send(Server.people.set_disabled(ann_id, true))
+    scenarios.wait(90s)
+    expect not tab.is_visible(signed_out)
+    tab.click("Continue as a visitor")
+    expect tab.is_visible("I have a ticket code") and not tab.is_visible(signed_out)
+  })
+}
