@@ -201,14 +201,20 @@ fn shows_choices(tab: BrowserTab) -> Bool {
   tab.texts(css("main a, main button, nav, header")) == ["Take a ticket", "I have a ticket code"]
 }
 
-// Nothing that's on the screen, in either form or on the device has any of these.
-fn expect_forgotten(tab: BrowserTab, secrets: [Text]) {
-  expect shows_choices(tab)
+// What's on the screen, and on the device.
+fn traces_on(tab: BrowserTab) -> List<Text> {
   var traces = [tab.screen(), tab.title(), tab.address()][..].map(it => copy it)
   for area in test_tabs.TabStorageArea.all {
     for key in tab.stored_keys(area) { traces.push("{key} {tab.stored(area, key) else ""}") }
   }
 
+  traces
+}
+
+// Nothing that's on the screen, in either form or on the device has any of these.
+fn expect_forgotten(tab: BrowserTab, secrets: [Text]) {
+  expect shows_choices(tab)
+  var traces = traces_on(tab)
   for (choice, fields) in [
     ("Take a ticket", "Your name,What do you need?"),
     ("I have a ticket code", "Ticket code"),
@@ -486,5 +492,64 @@ test "a customer whose session ends isn't told that it's a stand, even if it onc
     expect not tab.is_visible(signed_out)
     tab.click("Continue as a visitor")
     expect tab.is_visible("I have a ticket code") and not tab.is_visible(signed_out)
+  })
+}
+
+table Address | path: Str {
+  start       | "/"
+  code        | "/code"
+  ticket      | "/ticket"
+  screen      | "/screen"
+  forgot      | "/forgot-password"
+  nowhere     | "/nowhere"
+}
+
+type Happening = disable | expire | sign_in_again | visit(Address) | reload | back | new_tab
+
+// Does all that the page lets a walk-in do towards opening their ticket.
+fn try_to_open(tab: BrowserTab, code: Str) {
+  for way_in in ["Continue as a visitor", "I have a ticket code"] {
+    if tab.is_visible(way_in) { tab.click(way_in) }
+  }
+
+  if tab.is_visible("Ticket code") { enter_code(tab, code) }
+}
+
+test "a minute after a walk-in has gone, a stand's tablet has nothing of theirs, whatever happens" (
+  first_opened: Address,
+  happenings: [Happening; 5],
+) with test_tabs {
+  set_time_limit(5m)
+  play(() => {
+    (door, door_id) = stand()
+    code = on_paper(clerk("kim"), reason: "Eviction notice").code
+    var tab = door.open_tab(first_opened.path)
+    for happening in happenings {
+      try_to_open(tab, code)
+      match happening {
+        :disable => for is_disabled in [true, false] {
+          account.signed_in("admin").send(Server.people.set_disabled(door_id, is_disabled))
+        }
+        :expire => scenarios.move_clock(24h * 31)
+        :sign_in_again => if tab.is_visible("Sign in") {
+          account.sign_in_by_form(tab, "door", "a-password")
+        }
+        :visit(address) => tab.visit(address.path)
+        :reload => tab.reload()
+        :back => {
+          tab.visit("/screen")
+          tab.back()
+        }
+        :new_tab => {
+          tab.close()
+          tab = test_tabs.open_tab("/", browser: "door")
+        }
+      }
+
+      scenarios.wait(5s)
+      try_to_open(tab, code)
+      scenarios.wait(61s)
+      expect traces_on(tab).filter(it => it.contains("Eviction notice") or it.contains(code)) == []
+    }
   })
 }
