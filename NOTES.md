@@ -33,6 +33,9 @@ The line:
 18. The low end of a quoted wait is one turn for each person ahead who is here, and one more. The high end is never below it.
 19. An estimate never changes anyone's place, or who is called.
 
+The screens:
+20. A stand never shows my reason to the next person, even once its session has ended.
+
 ## Other rules
 - A reason has up to 140 characters, and can't be edited.
 - A return time has to be within two hours, and is rounded up to a whole minute.
@@ -54,6 +57,7 @@ The line:
 - An account can't be made a stand while it holds a ticket, in line or at a desk. A clerk has to be made a customer first, and a stand has to be undone before it's given a role. The codes that a stand issued outlast it.
 - A clerk may disable a stand, as they may a customer, but only an admin may withdraw its invitation.
 - A stand offers "Take a ticket" and "I have a ticket code", with no navigation, signing out or alerts. It returns to those on "Done", on "Cancel" in a form, or after 60 seconds without a touch or a key. It never remembers a code, and neither Back nor a reload brings back anything that was typed or shown.
+- A browser that was a stand when its session ended says "This stand is signed out. Please ask a clerk." at every address but /screen, and offers only signing in, without "Forgot your password?". That lasts until anyone signs in there.
 - Above those choices, while the line is open, a stand shows "In line now" and "Likely wait" as an account sees them before joining.
 - If an admin disables someone who holds a ticket, the ticket stays.
 - A new server's line is open. Closing it stops new tickets, including paper ones, and those in line are still served. They can still step out, but their screens warn that they may then be turned away.

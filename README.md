@@ -52,7 +52,7 @@ The proofs cover the server, and the arithmetic of estimates. That a button send
 | Only an admin makes or undoes a stand. An account that holds a ticket isn't made one, and a stand doesn't get one | Proved for every change |
 | A stand is never a clerk or an admin | Checked as every change is saved, and proved of the three requests that give a role or make a stand |
 | A code isn't on the server's disk or in its log | Only tested |
-| A stand's screen keeps nothing of the last person | Only tested, for their name, reason and code. An error message does stay, and a stand whose session has ended remembers a code as a phone does (see REVIEWS.md) |
+| A stand's screen keeps nothing of the last person | Only tested, for their name, reason and code, and also once its session has ended. An error message does stay (see REVIEWS.md) |
 
 | Privacy | How we know |
 |-|-|
@@ -88,4 +88,6 @@ For a hosting service, run `stet release --verify --target x86_64-linux-gnu` and
 - ADMIN_EMAIL and ADMIN_PASSWORD add an admin. Use an address that's yours, since its mail can reset the password. If no admin can sign in, a new address adds another.
 - SMTP is the mail relay's HOST:PORT, and SMTP_LOGIN is user:password@HOST if it needs a login. MAIL_FROM is the sender's address, and SITE_URL is where a mail's links lead. It's also the address on slips and the public screen, which otherwise show the one that they were opened at.
 
-To set up a stand, invite an account for it at /people, choose "Make stand", and sign the tablet in. Lock its browser to the app, and don't let it save the password. Like any session, a stand's ends after 30 days, and someone then has to sign it in again.
+To set up a stand, invite an account for it at /people, choose "Make stand", and sign the tablet in. Lock its browser to the app, and don't let it save the password. Like any session, a stand's ends after 30 days, or when it's disabled. The tablet then says that it's signed out, and opens no codes until someone signs in on it.
+- **The tablet remembers that it's a stand in its browser's storage.** If that's cleared, or isn't kept, as in a private window, a signed-out tablet acts like a visitor's phone, which remembers a code and goes on showing its reason. So sign it in again straight after clearing it. A tablet that has been open since before this release needs one reload to remember.
+- **If you undo a stand, sign its tablet out.** "Make customer" leaves it signed in as a customer, where one walk-in's reason would stay on the screen for the next.

@@ -20,6 +20,11 @@ export query is_stand(user: User?, db: State) -> Bool by anyone {
   user is some(known) and access.is_stand(db, known)
 }
 
+// Someone is signed in, and it isn't a stand.
+export query is_person(user: User?, db: State) -> Bool by anyone {
+  user is some(known) and not access.is_stand(db, known)
+}
+
 // The page calls this twice: the first call mails a code, and the second brings it. Without that, a
 // stranger could take someone's address, and be given their records by staff who go by it. The
 // function that's passed last runs in the transaction that adds the user. It can refuse them or

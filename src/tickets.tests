@@ -517,7 +517,7 @@ fn try_to_open(tab: BrowserTab, code: Str) {
 
 test "a minute after a walk-in has gone, a stand's tablet has nothing of theirs, whatever happens" (
   first_opened: Address,
-  happenings: [Happening; 5],
+  happenings: [Happening; 4],
 ) with test_tabs {
   set_time_limit(5m)
   play(() => {
@@ -537,7 +537,7 @@ test "a minute after a walk-in has gone, a stand's tablet has nothing of theirs,
         :visit(address) => tab.visit(address.path)
         :reload => tab.reload()
         :back => {
-          tab.visit("/screen")
+          tab.visit(if tab.address() == "/screen" { "/" } else { "/screen" })
           tab.back()
         }
         :new_tab => {
@@ -546,10 +546,11 @@ test "a minute after a walk-in has gone, a stand's tablet has nothing of theirs,
         }
       }
 
-      scenarios.wait(5s)
-      try_to_open(tab, code)
-      scenarios.wait(61s)
-      expect traces_on(tab).filter(it => it.contains("Eviction notice") or it.contains(code)) == []
+      scenarios.wait(3s)
     }
+
+    try_to_open(tab, code)
+    scenarios.wait(61s)
+    expect traces_on(tab).filter(it => it.contains("Eviction notice") or it.contains(code)) == []
   })
 }

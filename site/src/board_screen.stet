@@ -4,6 +4,7 @@ import icons { Icon }
 import ../../src/board { Called }
 import ./app_address { AppAddress }
 import ./chime
+import ./device { MarkIfStand }
 import ./stubs { Stubs }
 
 // More than these wouldn't fit on a screen that nobody scrolls.
@@ -18,6 +19,7 @@ view BoardScreen() at "/screen" {
   task live { await Server.follow_changes() }
 
   <title>"Now serving"</title>
+  <MarkIfStand/>
   <main class="board dark">
     <section class="serving">
       <h1>"Now serving"</h1>

@@ -8,20 +8,24 @@ import widgets/toasts
 import ../../src/account
 import ../../src/standing { OwnTicket }
 import ./coded_ticket { CodedTicket, CodeForm }
+import ./device { MarkIfStand }
 
 view CodeScreen() at "/code" {
   live is_stand = await Server.account.is_stand()
+  live is_person = await Server.account.is_person()
+  live is_stand_here = device.is_stand_here(@is_stand, @is_person)
 
   task live { await Server.follow_changes() }
 
-  // A stand mustn't remember a code.
+  // A stand mustn't remember a code, even once its session has ended.
   task go_to_stand {
-    run while @is_stand
+    run while @is_stand_here
 
     router.replace("/")
   }
 
-  if not @is_stand { <RememberedTicket/> }
+  <MarkIfStand/>
+  if not @is_stand_here { <RememberedTicket/> }
 }
 
 view RememberedTicket() {

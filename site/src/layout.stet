@@ -4,20 +4,27 @@ import router
 import widgets/dialog
 import widgets/toasts
 import ../../src/account
+import ./device { MarkIfStand }
 import ./sign_in { SignInAgain }
-import ./stand { Stand }
+import ./stand { SignedOutStand, Stand }
 
 // Goes around every screen but /screen and /code. A stand shows its own in their place.
 pub view Layout(children: view()) {
   live is_stand = await Server.account.is_stand()
+  live is_person = await Server.account.is_person()
 
   <title>"Step Out of Line"</title>
-  if Server.session_ended { <SignInAgain/> }
+  <MarkIfStand/>
+  if @is_stand and not Server.session_ended {
+    <Stand/>
+  } else if device.is_stand_here(@is_stand, @is_person) {
+    <SignedOutStand/>
+  } else {
+    if Server.session_ended { <SignInAgain/> }
 
-  // An invisible screen keeps its typing and its scroll position.
-  <div class.signed-out={Server.session_ended}>
-    if @is_stand { <Stand/> } else { children() }
-  </div>
+    // An invisible screen keeps its typing and its scroll position.
+    <div class.signed-out={Server.session_ended}>children()</div>
+  }
   <dialog.ConfirmDialog/>
   <toasts.ToastList/>
 

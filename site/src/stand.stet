@@ -10,6 +10,7 @@ import ./coded_ticket { CodedTicket, CodeForm }
 import ./joining { LineNow }
 import ./layout { Field }
 import ./printed_slip { PrintedSlip }
+import ./sign_in { PasswordForm }
 
 const idle_seconds = 60
 
@@ -42,6 +43,16 @@ pub view Stand() {
   <main class="flow customer">
     // Each person gets a new view, so a reply that comes late can't reach the next one.
     <Steps key={@person} numbers={@numbers} on.done={@person += 1}/>
+  </main>
+}
+
+// A visitor's screens would remember a code, and show its ticket to whoever came next.
+pub view SignedOutStand() {
+  <main class="flow customer">
+    <div class="card stack sign-in signed-out-stand">
+      <h1>"This stand is signed out. Please ask a clerk."</h1>
+      <PasswordForm/>
+    </div>
   </main>
 }
 
