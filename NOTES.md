@@ -35,6 +35,8 @@ The line:
 
 The screens:
 20. A stand never shows my reason to the next person, even once its session has ended.
+21. If I'm told that I'm back, then the line has me as back.
+22. One press never takes effect twice.
 
 ## Other rules
 - A reason has up to 140 characters, and can't be edited.
@@ -43,6 +45,7 @@ The screens:
 - Lateness is charged when you come back. If there are too few people behind you, the rest is forgiven. The move shows on the public screen, so a watcher can tell roughly how late you were.
 - "Went ahead while you were out" is in order of number. A call that an earlier release saved doesn't say whom it passed, so it's listed if that ticket joined after yours or had lost places.
 - A no-show at a desk needs no grace period: the clerk judges. It can't be undone, so that customer has to take a new ticket.
+- After "This may or may not have been saved", pressing again is a new request. The exception is a paper ticket, from a clerk or a stand: if the next one that's asked for on that page has the same name and reason, it's taken for a retry, and gets the first one's slip.
 - Any clerk may end any visit, so that an abandoned desk can be freed.
 - Desks are numbered from 1 to 20, and each device remembers its own.
 - The line holds 500 people. Once it has 450 of any kind, only clerks issue paper tickets, and a stand or any account, even a clerk's, is told that it's nearly full. Every other refusal comes before that one.

@@ -204,6 +204,9 @@ fn carry_out(tab: BrowserTab, write: Str, manner: Manner) {
     } else if i == steps.size - 1 and manner is :enter_twice {
       tab.press_in(step, "enter")
       tab.press("enter")
+
+      // The second press may have opened the same menu again, which saves nothing.
+      if tab.is_visible(css("[role=menu]")) { tab.press("escape") }
     } else {
       tab.click(step)
     }
@@ -214,7 +217,6 @@ fn go_through(routine: Routine, manner: Manner) {
   (admin, ann) = (account.signed_in("admin"), account.joined("ann"))
   slips = List.filled_by(routine.paper_tickets, _ => on_paper(admin))
   if routine is :by_account { _ = ann.send(Server.tickets.join("Pay a fine")) }
-  if routine is :by_code { phone_with(slips[0].code).close() }
   client = match routine {
     :joining | :by_account => ann
     :by_code => anonymous()
@@ -222,13 +224,16 @@ fn go_through(routine: Routine, manner: Manner) {
     :stand => people.stand().0
   }
 
-  usual_tab = client.open_tab(routine.address, browser: "phone")
+  tabs = ["usual", "other"].map(browser => client.open_tab(routine.address, browser: browser))
+  if routine is :by_code {
+    for tab in tabs { codes.enter_code(tab, slips[0].code) }
+  }
+
   for i, line in routine.writes.lines() {
     (write, some(expected)) = line.cut_text(" => ") else panic("a line has both parts")
 
-    // The write that follows the trouble is made in another tab, as a colleague's would be.
-    is_elsewhere = manner == :in_trouble(i - 1)
-    tab = if is_elsewhere { client.open_tab(routine.address, browser: "phone") } else { usual_tab }
+    // The write that follows the trouble is made on another device, as a colleague's would be.
+    tab = tabs[if manner == :in_trouble(i - 1) { 1 } else { 0 }]
     wait(2s)
     if manner == :in_trouble(i) {
       in_trouble(tab, () => carry_out(tab, write, manner))

@@ -19,7 +19,9 @@ pub view WaitingAway(
   away: Away,
   has_alerts: Bool,
 ) {
-  fn come_back() {
+  action come_back() {
+    queue if running  // so that each press is a new write
+
     places_lost = await holding.come_back(hold, ticket.id)
     if places_lost == 0 {
       toasts.show("Welcome back. You've kept your place.", kind: :success)
@@ -30,7 +32,13 @@ pub view WaitingAway(
     <div class="stack">
       <Countdown ticket={ticket} waiting={waiting} back_at={away.back_at}/>
       <ClosingWarning waiting={waiting}/>
-      <button class="primary big" on.click={await come_back()}>
+      <button
+        class="primary big"
+        on.click={
+          come_back()
+          await until not come_back.running
+        }
+      >
         <Icon name={icons.map_pin}/>"I'm back"
       </button>
       if has_alerts { <AlertSwitch/> }

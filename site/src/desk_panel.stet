@@ -24,6 +24,12 @@ view Free(next: Customer?) {
   // A computer stays at its desk, whoever signs in at it.
   live chosen = storage.slot("desk", Desk(1), area: :device)
 
+  action call_next() {
+    queue if running  // so that each press is a new write
+
+    _ = await Server.desk.call_next(@chosen.value)
+  }
+
   <div class="row">
     <h1>"Your desk"</h1>
     <select
@@ -44,7 +50,10 @@ view Free(next: Customer?) {
   <button
     class="primary big"
     disabled={next is none}
-    on.click={_ = await Server.desk.call_next(@chosen.value)}
+    on.click={
+      call_next()
+      await until not call_next.running
+    }
   >
     <Icon name={icons.megaphone}/>"Call next"
   </button>

@@ -27,13 +27,15 @@ pub view ErrandForm(
     :by(moment) => moment
   }
 
-  <form
-    data-never-store=""
-    on.submit={
-      await holding.step_out(hold, ticket_id, @back_at)
-      on.done()
-    }
-  >
+  // Since this is passed `form`, the form waits for it and shows its refusal.
+  action step_out(return_time: Moment, id: Int) {
+    queue if running  // so that each press is a new write
+
+    await holding.step_out(hold, id, return_time)
+    on.done()
+  }
+
+  <form data-never-store="" on.submit={step_out(@back_at, form)}>
     <div class="row choices">
       <div class="segmented" role="group" aria-label="How long">
         for i, length in usual_lengths key i {
@@ -60,6 +62,7 @@ pub view ErrandForm(
     </button>
     <p class="hint">"Each full {wording.minutes(lateness.time_per_place)} late costs one place."</p>
     preview(@back_at)
+    <input type="hidden" name="id" value={ticket_id}/>
   </form>
 }
 

@@ -7,16 +7,36 @@ import ../../src/hours
 import ../../src/overview { Overview, Queued }
 
 pub view Hours(counter: Overview) {
+  action set_open(is_open: Bool) {
+    queue if running  // so that each press is a new write
+
+    await Server.hours.set_open(is_open)
+  }
+
   <div class="stack">
     if counter.is_open {
       <h2>"The line is open"</h2>
       <p class="hint">"Closing stops new tickets. Those in line are still served."</p>
-      <button on.click={await Server.hours.set_open(false)}>"Close the line"</button>
+      <button
+        on.click={
+          set_open(false)
+          await until not set_open.running
+        }
+      >
+        "Close the line"
+      </button>
     } else {
       <h2 class="warning">"The line is closed"</h2>
       <p class="hint">"Ending the day clears the line, and starts the numbers again from 1."</p>
       <div class="row">
-        <button on.click={await Server.hours.set_open(true)}>"Open the line"</button>
+        <button
+          on.click={
+            set_open(true)
+            await until not set_open.running
+          }
+        >
+          "Open the line"
+        </button>
         <EndDayButton counter={counter}/>
       </div>
     }
@@ -27,14 +47,23 @@ view EndDayButton(counter: Overview) {
   live ticket_ids = counter.line.map(queued => queued.customer.ticket_id)
   live decision = calls.deciding_on(@ticket_ids)
 
-  fn end_day() {
+  action end_day() {
+    queue if running  // so that each press is a new write
+
     if @ticket_ids.is_empty() or await agrees_to_turn_away(counter) {
       await Server.hours.end_day(@decision.seen)
       toasts.show("The day has ended. The next ticket will be number 1.")
     }
   }
 
-  <button on.click={await end_day()}>"End the day"</button>
+  <button
+    on.click={
+      end_day()
+      await until not end_day.running
+    }
+  >
+    "End the day"
+  </button>
 }
 
 // If someone steps out while the question is open, it's asked again.

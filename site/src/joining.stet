@@ -60,7 +60,13 @@ pub view LineNow(places: List<Place>) {
 }
 
 view ReasonForm() {
-  <form class="card" data-never-store="" on.submit={_ = await Server.tickets.join(form)}>
+  action join(reason: tickets.Reason) {
+    queue if running  // so that each press is a new write
+
+    _ = await Server.tickets.join(reason)
+  }
+
+  <form class="card" data-never-store="" on.submit={join(form)}>
     <Field label="What do you need?" name="reason" required autocomplete="off"/>
     <p class="hint"><Icon name={icons.lock}/>"Only you and the clerks can read this."</p>
     <button class="primary big"><Icon name={icons.ticket}/>"Take a ticket"</button>

@@ -31,7 +31,9 @@ pub view LineTable(counter: Overview) {
   var stepping_out: Customer? = none
   var replaced: Slip? = none
 
-  fn replace_code(id: Int) {
+  action replace_code(id: Int) {
+    queue if running for id  // so that each press is a new write
+
     @replaced = Slip.from_text(await Server.tickets.replace_code(id))
   }
 
@@ -57,7 +59,7 @@ pub view LineTable(counter: Overview) {
             queued={queued}
             minute={counter.minute}
             on.step_out={@stepping_out = queued.customer}
-            on.new_code={await replace_code(queued.customer.ticket_id)}
+            on.new_code={replace_code(queued.customer.ticket_id)}
           />
           else => <Status queued={queued} minute={counter.minute}/>
         }
@@ -83,9 +85,9 @@ view Actions(queued: Queued, minute: Moment, on.step_out, on.new_code) {
       if queued.back_at is none {
         <menus.MenuItem on.click={on.step_out()}>"Stepping out"</menus.MenuItem>
       } else {
-        <menus.MenuItem on.click={await paper.come_back(@customer)}>"They're back"</menus.MenuItem>
+        <menus.MenuItem on.click={paper.come_back(@customer)}>"They're back"</menus.MenuItem>
       }
-      <menus.MenuItem on.click={await on.new_code()}>"New code"</menus.MenuItem>
+      <menus.MenuItem on.click={on.new_code()}>"New code"</menus.MenuItem>
       <menus.MenuItem on.click={await paper.leave(@customer)}>"They've left"</menus.MenuItem>
     }
     if @is_long_overdue {

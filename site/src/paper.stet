@@ -47,7 +47,20 @@ view PaperTicketDialog(on.close) {
 }
 
 pub view NewCodeDialog(slip: Slip, on.close) {
-  <dialog.Dialog aria-label="New code" class="paper" on.close={on.close()}>
+  var has_just_opened = true
+
+  task settle {
+    await sleep(500ms)
+    @has_just_opened = false
+  }
+
+  // A double Enter on "New code" would otherwise press "Done", and the code is shown only once.
+  <dialog.Dialog
+    aria-label="New code"
+    class="paper"
+    on.close={on.close()}
+    on.keydown={if @has_just_opened and event.key == "Enter" { event.prevent_default() }}
+  >
     <PrintedSlip slip={slip} heading="New code for ticket {slip.number}" on.done={on.close()}/>
   </dialog.Dialog>
 }
@@ -67,7 +80,9 @@ pub view PaperErrandDialog(customer: Customer, minute: Moment, on.close) {
   </dialog.Dialog>
 }
 
-pub fn come_back(customer: Customer) {
+pub action come_back(customer: Customer) {
+  queue if running for customer  // so that each press is a new write
+
   places_lost = await Server.errands.come_back(customer.ticket_id) else {
     toasts.show("Ticket {customer.number} was already back.")
     return

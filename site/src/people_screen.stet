@@ -44,21 +44,31 @@ view PeopleTable(everyone: List<Person>, is_admin: Bool) {
   </data_table.DataTable>
 }
 
+type Change = role(Role) | stand(Bool) | disabled(Bool)
+
+action change(id: Text, to: Change) {
+  queue if running for id  // so that each press is a new write
+
+  match to {
+    :role(role) => await Server.people.set_role(id, role)
+    :stand(is_stand) => await Server.people.set_stand(id, is_stand)
+    :disabled(is_disabled) => await Server.people.set_disabled(id, is_disabled)
+  }
+}
+
 view PersonMenu(person: Person, is_admin: Bool) {
   <menus.Menu class="ghost icon" aria-label="Actions for {person.email}">
     view label() { <Icon name={icons.ellipsis}/> }
     for role in Role.all.filter(it => is_admin and not person.is_stand and it != person.role)
         key role {
-      <menus.MenuItem on.click={await Server.people.set_role(person.id, role)}>
-        "Make {role.name}"
-      </menus.MenuItem>
+      <menus.MenuItem on.click={change(person.id, :role(role))}>"Make {role.name}"</menus.MenuItem>
     }
     if is_admin and person.role is :customer {
-      <menus.MenuItem on.click={await Server.people.set_stand(person.id, not person.is_stand)}>
+      <menus.MenuItem on.click={change(person.id, :stand(not person.is_stand))}>
         if person.is_stand { "Make customer" } else { "Make stand" }
       </menus.MenuItem>
     }
-    <menus.MenuItem on.click={await Server.people.set_disabled(person.id, not person.is_disabled)}>
+    <menus.MenuItem on.click={change(person.id, :disabled(not person.is_disabled))}>
       if person.is_disabled { "Enable" } else { "Disable" }
     </menus.MenuItem>
     if person.is_invited {
@@ -70,11 +80,23 @@ view PersonMenu(person: Person, is_admin: Bool) {
 }
 
 view InviteForm(is_admin: Bool) {
+  var is_sent = false
+
+  action invite(name: account.UserName, email: Text, role: Role) {
+    queue if running  // so that each press is a new write
+
+    @is_sent = false
+    await Server.people.invite(name, email, role)
+    @is_sent = true
+  }
+
+  // allow(form-timing): the handler waits for the action, which can't reach the form itself.
   <form
     class="card"
     on.submit={
-      await Server.people.invite(form)
-      form.reset()
+      invite(form)
+      await until not invite.running
+      if @is_sent { form.reset() }
     }
   >
     <h2>"Invite someone"</h2>

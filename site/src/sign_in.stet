@@ -28,7 +28,13 @@ pub view SignInForm() {
 pub view PasswordForm(children: view()) {
   <form on.submit={await Server.account.sign_in(form)}>
     <Field label="Email" name="email" type="email" required autocomplete="username"/>
-    <Field label="Password" name="password" type="password" required autocomplete="current-password"/>
+    <Field
+      label="Password"
+      name="password"
+      type="password"
+      required
+      autocomplete="current-password"
+    />
     <button class="primary">"Sign in"</button>
     children()
   </form>
