@@ -142,3 +142,19 @@ test "a customer who has no signal on their errand is still told to head back" w
     expect tab.browser_messages() == ["Time to head back. You're due at 9:10 AM."]
   })
 }
+
+test "My ticket leads a customer from their account to their ticket, or to joining" with test_tabs {
+  play(() => {
+    (ann, bo) = (in_line("ann"), joined("bo"))
+    ann.send(Server.errands.step_out(1, at("09:20")))
+    (out, newcomer) = (ann.open_tab("/"), bo.open_tab("/"))
+    for tab in [out, newcomer] {
+      tab.click("Account")
+      tab.click("My ticket")
+      expect tab.texts(css("nav [aria-current=page]")) == ["My ticket"]
+    }
+
+    expect news(out)[0] == "Be back by 9:20 AM" and out.is_visible("I'm back")
+    expect newcomer.texts(css("h1")) == ["Join the line"]
+  })
+}
