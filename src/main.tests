@@ -1,7 +1,9 @@
 // Scenes run the real main on a simulated network, disk and clock.
+import test_tabs { css }
 import time
 import server/scenarios
 import ./account { joined }  // so that stet eval has it
+import ./roles
 
 // Starts the server and runs a scene.
 pub fn play(scene: fn()) { play_at("https://app.example", scene) }
@@ -25,3 +27,31 @@ pub fn at(time_of_day: Str) -> Moment {
 }
 
 pub fn wait_until(time_of_day: Str) { scenarios.wait(at(time_of_day) - Clock.now()) }
+
+fn heading_behind(link: Str, is_staff: Bool) -> Text {
+  match link {
+    "Step Out of Line" | "Go to the start" => if is_staff { "Your desk" } else { "Join the line" }
+    "Desk" => "Your desk"
+    "Log" | "People" => link
+    "My ticket" => "Join the line"
+    "Screen" => "Now serving"
+    "Account" => "Your account"
+    else => panic("say where {link} leads")
+  }
+}
+
+test "every link on every screen leads where it says, for each role" with scenarios, test_tabs {
+  set_time_limit(120s)
+  role = roles.Role.all[each(0..roles.Role.all.size)]
+  play(() => {
+    tab = people.invited("ann", role).0.open_tab("/")
+    for address in ["/", "/ticket", "/account", "/desk", "/log", "/people", "/screen", "/code"] {
+      tab.visit(address)
+      for link in tab.texts(css("a")) {
+        tab.visit(address)
+        tab.click(link)
+        expect tab.texts(css("h1")) == [heading_behind(link, role is not :customer)]
+      }
+    }
+  })
+}
