@@ -43,15 +43,13 @@ fn heading_behind(link: Str, is_staff: Bool) -> Text {
 test "every link on every screen leads where it says, for each role" with scenarios, test_tabs {
   set_time_limit(120s)
   role = roles.Role.all[each(0..roles.Role.all.size)]
+  address = each("/", "/ticket", "/account", "/desk", "/log", "/people", "/screen", "/code")
   play(() => {
-    tab = people.invited("ann", role).0.open_tab("/")
-    for address in ["/", "/ticket", "/account", "/desk", "/log", "/people", "/screen", "/code"] {
+    tab = people.invited("ann", role).0.open_tab(address)
+    for link in tab.texts(css("a")) {
+      tab.click(link)
+      expect tab.texts(css("h1")) == [heading_behind(link, role is not :customer)]
       tab.visit(address)
-      for link in tab.texts(css("a")) {
-        tab.visit(address)
-        tab.click(link)
-        expect tab.texts(css("h1")) == [heading_behind(link, role is not :customer)]
-      }
     }
   })
 }

@@ -44,15 +44,15 @@ pub view Shell(children: view()) in Layout {
       <a class="brand" href="/"><Icon name={icons.footprints}/>"Step Out of Line"</a>
       <nav>
         if @is_staff {
-          <NavLink path="desk"><Icon name={icons.megaphone}/>"Desk"</NavLink>
-          <NavLink path="log"><Icon name={icons.scroll_text}/>"Log"</NavLink>
-          <NavLink path="people"><Icon name={icons.users}/>"People"</NavLink>
+          <NavLink to="/desk"><Icon name={icons.megaphone}/>"Desk"</NavLink>
+          <NavLink to="/log"><Icon name={icons.scroll_text}/>"Log"</NavLink>
+          <NavLink to="/people"><Icon name={icons.users}/>"People"</NavLink>
         }
-        <NavLink path={if @is_staff { "ticket" } else { "" }}>
+        <NavLink to={if @is_staff { "/ticket" } else { "/" }}>
           <Icon name={icons.ticket}/>"My ticket"
         </NavLink>
-        <NavLink path="screen"><Icon name={icons.tv}/>"Screen"</NavLink>
-        <NavLink path="account"><Icon name={icons.user}/>"Account"</NavLink>
+        <NavLink to="/screen"><Icon name={icons.tv}/>"Screen"</NavLink>
+        <NavLink to="/account"><Icon name={icons.user}/>"Account"</NavLink>
       </nav>
       <div class="row">
         <span class="muted wide-only">{@name}</span>
@@ -63,10 +63,10 @@ pub view Shell(children: view()) in Layout {
   </div>
 }
 
-view NavLink(path: Str, children: view()) {
-  <a href="/{path}" aria-current={if (router.segments().first() else "") == path { "page" }}>
-    children()
-  </a>
+view NavLink(to: Href, children: view()) {
+  live here: Text = "/{router.segments().first() else ""}"
+
+  <a href={to} aria-current={if @here == Str(to) { "page" }}>children()</a>
 }
 
 // Goes around a short screen that visitors may see.
