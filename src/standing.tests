@@ -5,9 +5,10 @@ import ./account { join_by_form, joined }
 import ./board { stubs }
 import ./desk
 import ./errands
-import ./main { at, play }
+import ./main { at, play, wait_until }
 import ./people { clerk }
-import ./tickets { in_line }
+import ./tickets { in_line, on_paper }
+import ./codes
 
 with scenarios
 
@@ -156,5 +157,67 @@ test "My ticket leads a customer from their account to their ticket, or to joini
 
     expect news(out)[0] == "Be back by 9:20 AM" and out.is_visible("I'm back")
     expect newcomer.texts(css("h1")) == ["Join the line"]
+  })
+}
+
+// ## Moving between screens without a signal
+
+fn wait_until_second(time_of_day: Str, seconds: Duration) {
+  wait(at(time_of_day) + seconds - Clock.now())
+}
+
+test "Back without a signal shows a countdown that has kept running" with test_tabs {
+  set_time_limit(120s)
+  play(() => {
+    (ann, _, _) = (in_line("ann"), in_line("bo"), in_line("cy"))
+    ann.send(Server.errands.step_out(1, at("09:20")))
+    wait_until("09:13")
+    tab = ann.open_tab("/")
+    tab.set_allowed(:notifications, true)
+    tab.click("Alert me")
+    wait_until_second("09:14", 40s)
+    tab.click("Screen")
+    wait(10s)
+    tab.set_network(:offline)
+    wait_until_second("09:19", 20s)
+    tab.back()
+    expect news(tab) == ["Be back by 9:20 AM", "1 min left. We're holding your place."]
+    expect tab.browser_messages() == ["Time to head back. You're due at 9:20 AM."]
+    wait_until_second("09:25", 10s)
+    expect news(tab)[0] == "You're 5 min late"
+  })
+}
+
+// Ticket 1 is out until 09:20, and this is its holder's phone.
+fn phone_of_first(is_by_code: Bool) -> BrowserTab {
+  tab = if is_by_code {
+    codes.phone_with(on_paper(clerk("kim")).code)
+  } else {
+    in_line("ann").open_tab("/")
+  }
+
+  tab.click("Step out until 9:20 AM")
+  tab
+}
+
+test "a link and then Back, after the signal has gone, still shows the countdown" with test_tabs {
+  set_time_limit(120s)
+  link = each("Screen", "Account", "Step Out of Line")
+  play(() => {
+    tab = phone_of_first(is_by_code: link == "Step Out of Line")
+    _ = in_line("bo")
+    wait_until_second("09:10", 5s)
+    tab.set_network(:offline)
+    wait_until_second("09:10", 30s)
+    tab.click(link)
+    wait_until_second("09:11", 30s)
+    tab.back()
+    wait_until_second("09:12", 30s)
+    expect news(tab) == ["Be back by 9:20 AM", "8 min left. We're holding your place."]
+    tab.set_network(:ok)
+    wait(each(0s, 15s))
+    tab.click("I'm back")
+    expect news(tab)[0] == "You're next" and tab.is_visible("Welcome back. You've kept your place.")
+    expect codes.numbers_in_line() == [1, 2]
   })
 }
