@@ -188,15 +188,16 @@ test "Back without a signal shows a countdown that has kept running" with test_t
   })
 }
 
-// Ticket 1 is out until 09:20, and this is its holder's phone.
-fn phone_of_first(is_by_code: Bool) -> BrowserTab {
+// The phone of whoever has ticket 1, who has just stepped out.
+fn phone_of_first(is_by_code: Bool, until: Str) -> BrowserTab {
   tab = if is_by_code {
     codes.phone_with(on_paper(clerk("kim")).code)
   } else {
     in_line("ann").open_tab("/")
   }
 
-  tab.click("Step out until 9:20 AM")
+  tab.type("Return time", until)
+  tab.press_in("Return time", "enter")
   tab
 }
 
@@ -204,7 +205,7 @@ test "a link and then Back, after the signal has gone, still shows the countdown
   set_time_limit(120s)
   link = each("Screen", "Account", "Step Out of Line")
   play(() => {
-    tab = phone_of_first(is_by_code: link == "Step Out of Line")
+    tab = phone_of_first(is_by_code: link == "Step Out of Line", until: "09:20")
     _ = in_line("bo")
     wait_until_second("09:10", 5s)
     tab.set_network(:offline)
@@ -219,5 +220,57 @@ test "a link and then Back, after the signal has gone, still shows the countdown
     tab.click("I'm back")
     expect news(tab)[0] == "You're next" and tab.is_visible("Welcome back. You've kept your place.")
     expect codes.numbers_in_line() == [1, 2]
+  })
+}
+
+type LinkNumber = Int where 0 <= it <= 3
+type Wandering = follow(LinkNumber) | back | forward | toggle_signal | linger | linger_long
+
+// What the countdown to 10:00 says at that time, on a screen that's up to date.
+fn time_left_at(now: Moment) -> Text {
+  "{(at("10:00") - now.round_down(1m)) / 1m} min left. We're holding your place."
+}
+
+test "wherever they've been, their ticket has a countdown that's at most a minute or so behind" (
+  is_by_code: Bool,
+  wanderings: [Wandering; 8],
+) with test_tabs {
+  set_time_limit(5m)
+  play(() => {
+    wait(90s)
+    tab = phone_of_first(is_by_code, until: "10:00")
+    own_address = tab.address()
+    var steps_back = 0, steps_forward = 0, has_signal = true
+    for wandering in wanderings {
+      match wandering {
+        :follow(number) => {
+          (links, left) = (tab.texts(css("a:not([rel=external])")), tab.address())
+          tab.click(links[number % links.size])
+          wait(5s)
+          if tab.address() != left { steps_back += 1 }
+          steps_forward = 0
+        }
+        :back => if steps_back > 0 {
+          tab.back()
+          (steps_back, steps_forward) = (steps_back - 1, steps_forward + 1)
+        }
+        :forward => if steps_forward > 0 {
+          tab.forward()
+          (steps_back, steps_forward) = (steps_back + 1, steps_forward - 1)
+        }
+        :toggle_signal => {
+          has_signal = not has_signal
+          tab.set_network(if has_signal { :ok } else { :offline })
+        }
+        :linger => wait(100s)
+        :linger_long => wait(5m)
+      }
+
+      wait(10s)
+      if tab.address() == own_address {
+        close_enough = [0s, 35s, 70s].map(lag => time_left_at(Clock.now() - lag))
+        expect news(tab).first() == "Be back by 10:00 AM" and close_enough.has(news(tab)[1])
+      }
+    }
   })
 }
