@@ -37,6 +37,7 @@ The screens:
 20. A stand never shows my reason to the next person, even once its session has ended.
 21. If I'm told that I'm back, then the line has me as back.
 22. One press never takes effect twice.
+23. While the page stays open, my countdown is never more than a minute or so behind, with or without a signal.
 
 ## Other rules
 - A reason has up to 140 characters, and can't be edited.
@@ -71,5 +72,6 @@ The screens:
 - Each end of a range is rounded up to a minute, and is at least one. It reads "About 10–20 min", or "About 50 min–1 h 10 min" once the high end reaches an hour, or as one figure if the rounded ends are equal.
 - "You're next" and who is likely to go ahead count only those who are here.
 - For four hours after their ticket ends, a customer is told how it ended.
-- Alerts have to be switched on after each reload, and need the page to stay open. Without a connection, the countdown and the reminder to head back go on, up to a minute or so behind.
+- Alerts have to be switched on after each reload, and need the ticket's screen to stay open. Without a connection, the countdown and the reminder to head back go on.
+- Going back to a ticket's screen without a connection, by Back or by a link, shows the ticket as it was last seen there, with its countdown, and says that it may be out of date. A reload without a connection shows nothing. A stand never shows a ticket from memory.
 - The log keeps names and reasons for good. Its days are in the clerk's time zone, and its averages cover those who were served, with errands counted as waiting.

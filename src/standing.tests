@@ -274,3 +274,48 @@ test "wherever they've been, their ticket has a countdown that's at most a minut
     }
   })
 }
+
+test "a ticket that's shown from memory says so, and can be given up once the signal returns"
+    with test_tabs {
+  play(() => {
+    is_by_code = each(false, true)
+    tab = phone_of_first(is_by_code, until: "09:20")
+    links: List<Text> = if is_by_code {
+      ["Step Out of Line", "See which numbers are being served"]
+    } else {
+      [each("Screen", "Account")]
+    }
+
+    for link in links { tab.click(link) }
+    tab.set_network(:offline)
+    wait(6m)
+    for _ in links {
+      tab.back()
+      wait(10s)
+    }
+
+    expect tab.is_visible("The server can't be reached, so this may be out of date.")
+    tab.click("Leave the line")
+    tab.set_network(:ok)
+    tab.click("Give it up")
+    expect tab.is_visible("Ticket 1: You've left the line.") and codes.numbers_in_line() == []
+  })
+}
+
+test "a code that's forgotten without a signal isn't shown from memory" with test_tabs {
+  play(() => {
+    tab = phone_of_first(is_by_code: true, until: "09:20")
+    tab.set_network(:offline)
+    for is_forgotten in [false, true] {
+      tab.click("Step Out of Line")
+      wait(10s)
+      tab.back()
+      wait(10s)
+      expect tab.is_visible("Bus pass") == not is_forgotten
+      if not is_forgotten {
+        tab.click("Forget this ticket")
+        tab.click("Forget it")
+      }
+    }
+  })
+}

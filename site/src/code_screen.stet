@@ -10,6 +10,9 @@ import ../../src/standing { OwnTicket }
 import ./coded_ticket { CodedTicket, CodeForm }
 import ./device { MarkIfStand }
 
+// A code and its ticket, for when this screen is opened again without a signal. It's never stored.
+pub var last_heard: (Text, OwnTicket)? = none
+
 view CodeScreen() at "/code" {
   live is_stand = await Server.account.is_stand()
   live is_person = await Server.account.is_person()
@@ -28,12 +31,13 @@ view CodeScreen() at "/code" {
   if not @is_stand_here { <RememberedTicket/> }
 }
 
-view RememberedTicket() {
+pub view RememberedTicket() {
   live remembered = storage.slot<Text?>("code", none, area: :device)
   var refusal: Text? = none
 
   fn forget(why: Text?) {
     @remembered.set(none)
+    @last_heard = none
     @refusal = why
   }
 
@@ -42,7 +46,16 @@ view RememberedTicket() {
     <header><a class="brand" href="/"><Icon name={icons.footprints}/>"Step Out of Line"</a></header>
     <main class="flow customer">
       if @remembered.value is some(code) {
-        <CodedTicket key={code} code={code} has_alerts={true} on.unknown={forget(value)}>
+        <CodedTicket
+          key={code}
+          code={code}
+          has_alerts={true}
+          last_heard={
+            if @last_heard is some((its_code, ticket)) and its_code == code { ticket } else { none }
+          }
+          on.hear={@last_heard = (code, value)}
+          on.unknown={forget(value)}
+        >
           view footer(ticket) { <ForgetButton ticket={ticket} on.forget={forget(none)}/> }
         </CodedTicket>
       } else {

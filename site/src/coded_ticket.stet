@@ -29,9 +29,25 @@ pub view CodeForm(refusal: Text?, on.open: Text, children: view()) {
 }
 
 // `on.unknown` is sent the server's words once the code has stopped working. `footer` is given
-// none until the ticket has loaded.
-pub view CodedTicket(code: Text, has_alerts: Bool, footer: view(OwnTicket?), on.unknown: Text) {
+// none until the ticket has loaded. `last_heard` stands in for it while the server can't be
+// reached.
+pub view CodedTicket(
+  code: Text,
+  has_alerts: Bool,
+  last_heard: OwnTicket? = none,
+  footer: view(OwnTicket?),
+  on.hear: OwnTicket,
+  on.unknown: Text,
+) {
   live opened = Server.standing.by_code(code)
+  live is_old = @opened is none and @opened.failure?.kind is some(:unreachable)
+  live shown = if @is_old { last_heard } else { @opened }
+
+  task pass_on {
+    restart on @opened
+
+    on.hear(@opened else return)
+  }
 
   // Any other failure may pass, and a code that's given up can't be shown again.
   task notice_unknown {
@@ -40,10 +56,10 @@ pub view CodedTicket(code: Text, has_alerts: Bool, footer: view(OwnTicket?), on.
     on.unknown(@opened.failure?.message else return)
   }
 
-  if @opened is some(ticket) and ticket.stage is :ended(_) {
+  if @shown is some(ticket) and ticket.stage is :ended(_) {
     <Farewell ticket={ticket}/>
-  } else if @opened is some(ticket) {
-    <LiveTicket heard={ticket} hold={:code(code)} has_alerts={has_alerts}/>
+  } else if @shown is some(ticket) {
+    <LiveTicket heard={ticket} hold={:code(code)} has_alerts={has_alerts} is_old={@is_old}/>
   } else {
     <p class="muted">{@opened.failure?.message else "Finding your ticket…"}</p>
   }

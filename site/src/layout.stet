@@ -8,10 +8,19 @@ import ./device { MarkIfStand }
 import ./sign_in { SignInAgain }
 import ./stand { SignedOutStand, Stand }
 
+// An error page is drawn without `Layout` if its queries have failed too.
+pub var is_drawn = false
+
 // Goes around every screen but /screen and /code. A stand shows its own in their place.
 pub view Layout(children: view()) {
   live is_stand = await Server.account.is_stand()
   live is_person = await Server.account.is_person()
+
+  task note_drawn {
+    @is_drawn = true
+    on_exit(() => { @is_drawn = false })
+    await sleep(forever)
+  }
 
   <title>"Step Out of Line"</title>
   <MarkIfStand/>
@@ -66,7 +75,9 @@ pub view Shell(children: view()) in Layout {
 view NavLink(to: Href, children: view()) {
   live here: Text = "/{router.segments().first() else ""}"
 
-  <a href={to} aria-current={if @here == Str(to) { "page" }}>children()</a>
+  <a href={to} aria-current={if @here == Str(to) { "page" }}>
+    children()
+  </a>
 }
 
 // Goes around a short screen that visitors may see.

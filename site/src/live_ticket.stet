@@ -7,11 +7,17 @@ import ./ticket_card { TicketCard }
 import ./ticket_clock { ticket_clock }
 import ./waiting { WaitingHere }
 
-pub view LiveTicket(heard: OwnTicket, hold: Hold, has_alerts: Bool = true) {
+// `is_old` says that the ticket was kept from earlier, and can't be loaded now.
+pub view LiveTicket(heard: OwnTicket, hold: Hold, has_alerts: Bool = true, is_old: Bool = false) {
   live clock = ticket_clock(heard)
 
   ticket = @clock.ticket else return
 
+  if is_old {
+    <p class="alert warning" role="status">
+      "The server can't be reached, so this may be out of date."
+    </p>
+  }
   if has_alerts { <Alerts ticket={ticket}/> }
   if ticket.stage is :waiting(waiting) {
     if waiting.away is some(away) {

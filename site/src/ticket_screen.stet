@@ -1,10 +1,15 @@
 // The customer's screen, which follows their ticket from joining to the end of the visit.
 import router
+import widgets/dialog
+import widgets/toasts
 import ../../src/account
 import ../../src/standing { OwnTicket }
 import ./joining { Joining }
 import ./layout { Shell }
 import ./live_ticket { LiveTicket }
+
+// For when its screen is opened again without a signal. It's never stored.
+pub var last_heard: OwnTicket? = none
 
 // A clerk who signs in is taken to their desk.
 view Home() at "/" in Shell {
@@ -27,6 +32,12 @@ view TicketScreen() at "/ticket" in Shell {
 }
 
 view MyTicket(mine: OwnTicket?) {
+  task remember {
+    restart on mine
+
+    @last_heard = mine
+  }
+
   <main class="flow customer">
     if mine is some(ticket) and ticket.stage is not :ended(_) {
       <LiveTicket heard={ticket} hold={:account}/>
@@ -34,4 +45,15 @@ view MyTicket(mine: OwnTicket?) {
       <Joining last={mine}/>
     }
   </main>
+}
+
+// Takes the error page's place.
+pub view UnreachableTicket(heard: OwnTicket) {
+  <main class="flow customer">
+    <LiveTicket heard={heard} hold={:account} is_old={true}/>
+  </main>
+  if not layout.is_drawn {
+    <dialog.ConfirmDialog/>
+    <toasts.ToastList/>
+  }
 }
