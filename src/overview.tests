@@ -4,7 +4,7 @@ import server/scenarios { TestClient, wait }
 import ./errands
 import ./main { at, play, wait_until }
 import ./people { clerk }
-import ./tickets { in_line }
+import ./tickets { in_line, on_paper }
 import ./standing
 import ./desk
 import ./hours
@@ -226,5 +226,35 @@ test "an answer ends a ticket only if it's still where the question said" with t
     } else {
       expect after == before
     }
+  })
+}
+
+// ## Searching
+
+// The numbers of the tickets that a search lists, in order.
+fn found_by(tab: BrowserTab, search: Str) -> List<Int> {
+  tab.type("Search", search)
+  wait(1s)
+  tab.texts(css("tbody .stub")).filter_map(stub => stub.cut(' ').0.to_int()).sorted()
+}
+
+test "a search finds a ticket by its number, name or reason, and not by today's date"
+    with test_tabs {
+  set_time_limit(120s)
+  play(() => {
+    kim = clerk("kim")
+    for number in 1..=30 {
+      _ = on_paper(kim, if number == 28 { "Mara Novak" } else { "Mr Ito" })
+    }
+
+    address = each("/desk", "/log")
+    if address == "/log" {
+      for id in 1..=30 { kim.send(Server.tickets.leave(id)) }
+    }
+
+    tab = kim.open_tab(address)
+    expect found_by(tab, "27") == [27] and found_by(tab, "7") == [7, 17, 27]
+    expect found_by(tab, "Mar") == [28]
+    expect found_by(tab, "bus").size == 25 and tab.is_visible("1–25 of 30")
   })
 }
