@@ -1,4 +1,5 @@
 // The clerk's screen.
+import calls { Seen }
 import test_tabs { BrowserTab, css }
 import server/scenarios { TestClient, wait }
 import ./errands
@@ -256,5 +257,62 @@ test "a search finds a ticket by its number, name or reason, and not by today's 
     expect found_by(tab, "27") == [27] and found_by(tab, "7") == [7, 17, 27]
     expect found_by(tab, "Mar") == [28]
     expect found_by(tab, "bus").size == 25 and tab.is_visible("1–25 of 30")
+  })
+}
+
+// Every kind of row that the three tables can have.
+fn fill_the_tables(kim: TestClient) {
+  for name in ["Mara Novak", "Mr Ito", "Ms Roy", "Jo", "Al", "Cy", "Di", "Ed"] {
+    _ = on_paper(kim, name, "Permit for {name}")
+  }
+
+  kim.send(Server.hours.set_open(false))
+  kim.send(Server.hours.end_day(Seen.of(List.filled_by(8, i => i + 1))))
+  kim.send(Server.hours.set_open(true))
+  for name in ["Mara Novak", "Mr Ito", "Ms Roy", "Jo", "Al", "Cy", "Di"] { _ = on_paper(kim, name) }
+  _ = desk.serve_next(kim)
+  kim.send(Server.desk.mark_no_show(kim.send(Server.desk.call_next(1))))
+  kim.send(Server.tickets.leave(11))
+  kim.send(Server.errands.step_out(12, at("09:01")))
+  kim.send(Server.errands.step_out(13, at("10:47")))
+  wait_until("09:03")
+
+  admin = account.signed_in("admin")
+  _ = people.stand()
+  admin.send(Server.people.set_disabled(people.invited("ann").1, true))
+  admin.send(Server.people.invite("Bo", "bo@example.com", :customer))
+}
+
+// What the rows hold or once held, whether or not they show it.
+const things_to_search_for = """
+  0 1 2 3 4 5 6 7 8 9 _ - , : / Mar March Monday 2027 2027-03-01 3/1/2027 9:00 10:47 AM UTC true false none
+  served no_show No-show left turned_away Turned away kim Here late Back
+  Novak Ito Permit pass admin clerk customer stand invited disabled ann example
+  """
+
+test "a search lists only rows that show its text, and all whose number, name or reason has it"
+    with test_tabs {
+  set_time_limit(5m)
+  (address, always_searched) =
+    each(("/desk", ".stub, .described"), ("/log", ".stub, .described"), ("/people", ".described"))
+  play(() => {
+    kim = clerk("kim")
+    fill_the_tables(kim)
+    tab = kim.open_tab(address)
+    all_rows = rows(tab)
+    parts = tab.texts(css("tbody :is({always_searched})"))
+    per_row = parts.size / all_rows.size
+    for search in things_to_search_for.words() {
+      tab.type("Search", search)
+      wait(1s)
+      listed = tab.texts(css("tbody tr:has(.described)"))
+      wanted = search.lower_ascii()
+      expect (search, listed.filter(row => not row.lower_ascii().contains(wanted))) == (search, [])
+      for i, row in all_rows {
+        if parts[i * per_row..(i + 1) * per_row].join(" ").lower_ascii().contains(wanted) {
+          expect listed.has(row)
+        }
+      }
+    }
   })
 }
