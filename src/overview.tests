@@ -307,7 +307,11 @@ test "a search lists only rows that show its text, and all whose number, name or
       wait(1s)
       listed = tab.texts(css("tbody tr:has(.described)"))
       wanted = search.lower_ascii()
-      expect (search, listed.filter(row => not row.lower_ascii().contains(wanted))) == (search, [])
+
+      // To Stet's table a comma may be a decimal point, so "1,5" also finds "1.5".
+      spellings = [wanted, wanted.replace(",", ".")]
+      strays = listed.filter(row => not spellings.any(it => row.lower_ascii().contains(it)))
+      expect (search, strays) == (search, [])
       for i, row in all_rows {
         if parts[i * per_row..(i + 1) * per_row].join(" ").lower_ascii().contains(wanted) {
           expect listed.has(row)

@@ -23,8 +23,21 @@ pub view LineTable(counter: Overview) {
       cell_class: "wrap",
       also_shows: ["customer.reason"],
     ),
-    data_table.column("customer.joined_at", "Joined", sortable: false, cell_class: "wide-only"),
-    data_table.column("back_at", "Status", sortable: false, cell_class: "card-top"),
+    // A search would read these times as their dates, which aren't shown.
+    data_table.column(
+      "customer.joined_at",
+      "Joined",
+      sortable: false,
+      cell_class: "wide-only",
+      searchable: false,
+    ),
+    data_table.column(
+      "back_at",
+      "Status",
+      sortable: false,
+      cell_class: "card-top",
+      searchable: false,
+    ),
     data_table.actions_column("Actions"),
   ]
   live table = data_table.table(counter.line, queued => "{queued.customer.ticket_id}", @columns)

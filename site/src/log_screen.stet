@@ -73,8 +73,9 @@ view LogTable(tickets: List<Ended>) {
     data_table.column("customer.name", "Customer", cell_class: "wrap", also_shows: [
       "customer.reason",
     ]),
-    data_table.column("customer.joined_at", "Joined"),
-    data_table.column("ended_at", "Ended"),
+    // A search would read these times as their dates, which aren't shown.
+    data_table.column("customer.joined_at", "Joined", searchable: false),
+    data_table.column("ended_at", "Ended", searchable: false),
     data_table.column("clerk", "Clerk"),
     data_table.column("outcome", "Outcome", options: @outcomes, cell_class: "card-top"),
   ]

@@ -1,4 +1,5 @@
 // The list of accounts. For a customer the query is refused, and they get the error page.
+import fields
 import icons { Icon }
 import extra/data_table
 import widgets/menus
@@ -21,24 +22,42 @@ view PeopleScreen() at "/people" in Shell {
   </main>
 }
 
+// `status` is what the Role cell says. A search goes by that, and the order and the filter by the
+// role.
+data Row { person: Person, status: Text }
+
+Row is fields.Fields
+
+fn row_of(person: Person) -> Row {
+  var status: Text = if person.is_stand { "stand" } else { person.role.name }
+  if person.is_invited { status += ", invited" }
+  if person.is_disabled { status += ", disabled" }
+  Row { person, status }
+}
+
 view PeopleTable(everyone: List<Person>, is_admin: Bool) {
+  live rows = everyone.map(row_of)
   live columns = [
-    data_table.column("name", "Name", cell_class: "wrap", also_shows: ["email"]),
-    data_table.column("role", "Role", filter: true, cell_class: "card-top"),
+    data_table.column("person.name", "Name", cell_class: "wrap", also_shows: [
+      "person.email", "status",
+    ]),
+    data_table.column(
+      "person.role",
+      "Role",
+      filter: true,
+      cell_class: "card-top",
+      searchable: false,
+    ),
     data_table.actions_column("Actions"),
   ]
-  live table = data_table.table(everyone, person => person.id, @columns, default_sort: "-role")
+  live table = data_table.table(@rows, row => row.person.id, @columns, default_sort: "-person.role")
 
   <data_table.DataTable table={@table} label="Accounts">
-    view cell(person, field) {
+    view cell(row, field) {
       match field {
-        "name" => <Described title={person.name} detail={person.email}/>
-        "role" => {
-          if person.is_stand { "stand" } else { "{person.role.name}" }
-          if person.is_invited { ", invited" }
-          if person.is_disabled { ", disabled" }
-        }
-        else => if person.may_change { <PersonMenu person={person} is_admin={is_admin}/> }
+        "person.name" => <Described title={row.person.name} detail={row.person.email}/>
+        "person.role" => "{row.status}"
+        else => if row.person.may_change { <PersonMenu person={row.person} is_admin={is_admin}/> }
       }
     }
   </data_table.DataTable>
