@@ -1,8 +1,5 @@
 # Notes
 
-## Open questions
-- **May a customer's or a stand's quote leave out someone who is half an hour late?** The ticket on quoting a range leaves out anyone "known to be" that late. But a quote that falls at 09:40 tells whoever is watching that the ticket that's out was due at 09:10, and the rules below keep a return time from them. So only /desk leaves such people out. Every other quote counts them until they come back, leave or are marked a no-show, and its high end can be above /desk's until then. A yes would mean loosening the rules for a customer, a code and a stand.
-
 ## Rules that must always hold
 Who may see and do what:
 - **Anyone** may watch the public screen. It shows ticket numbers, and never a name, a reason or a return time.
@@ -68,7 +65,7 @@ The screens:
 - Ending the day turns away whoever is left, and starts the numbers again from 1. The line has to be closed and the desks free. Nothing ends or restarts by itself at midnight.
 - The day may end while someone is out. The clerk's question says how many are out and not yet due, and the latest of their return times. Someone is due from their return time on. If someone has stepped out while the question was open, accepting asks it again.
 - Estimates use the average visit of the last hour, or five minutes if there was none, shared among the clerks who are serving or have served in the last ten minutes. They ignore a visit of over two hours, as one that was left open by mistake.
-- A wait is quoted as a range, whose high end also counts those ahead who are out. At /desk it leaves out anyone who is half an hour late or more. The screens for joining and waiting don't know who that is, even if a clerk is using them.
+- A wait is quoted as a range, whose high end also counts those ahead who are out. At /desk it leaves out anyone who is half an hour late or more. No other quote does, even on a clerk's own ticket, since the minute at which it fell would give away a return time.
 - Each end of a range is rounded up to a minute, and is at least one. It reads "About 10–20 min", or "About 50 min–1 h 10 min" once the high end reaches an hour, or as one figure if the rounded ends are equal.
 - "You're next" and who is likely to go ahead count only those who are here.
 - For four hours after their ticket ends, a customer is told how it ended.

@@ -17,7 +17,7 @@ Then open http://127.0.0.1:8081, and sign in as that admin. To be a customer too
 
 ## What's proved, and what's only tested
 
-The proofs cover the server, and the arithmetic of estimates. That a button sends the right request, and that a screen shows the right thing, are only tested, and [REVIEWS.md](REVIEWS.md) lists the bugs that are known there. You're back when the server hears "I'm back", so an outage can make you late.
+The proofs cover the server, and the arithmetic of estimates. That a button sends the right request, and that a screen shows the right thing, are only tested. That includes what a press does after lost replies, the countdown without a signal, links and searches. [REVIEWS.md](REVIEWS.md) lists the bugs that are known there. You're back when the server hears "I'm back", so an outage can make you late.
 
 "Every change" is any that the server can make, including by code that's added later.
 
@@ -68,7 +68,7 @@ The last three are about one reply at a time. Someone who keeps watching can see
 - That a return time isn't copied somewhere public, and stays hidden once its ticket is in the log.
 - That email addresses stay hidden.
 
-Since return times are private, only /desk's quote can allow for who is late. NOTES.md has an open question on that.
+Since return times are private, only /desk's quote can allow for who is late.
 
 The proofs trust Stet's store and sign-in, including that no account gets the id "clerks", and take it that nobody can guess a code or find one from its SHA-256 hash. Requests that arrive together, lost replies, restarts, the warnings at closing time and the rest of the management of accounts are only tested. No test listens to the chime.
 
