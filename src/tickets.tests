@@ -181,18 +181,18 @@ test "one of several gets the last place for an account, and other refusals come
 
 // ## At the stand
 
-fn fill_in(tab: BrowserTab, name: Str, reason: Str) {
+pub fn fill_in(tab: BrowserTab, name: Str, reason: Str) {
   tab.click("Take a ticket")
   tab.type("Your name", name)
   tab.type("What do you need?", reason)
 }
 
-fn take_ticket(tab: BrowserTab, name: Str, reason: Str) {
+pub fn take_ticket(tab: BrowserTab, name: Str, reason: Str) {
   fill_in(tab, name, reason)
   tab.click("Take a ticket")
 }
 
-fn open_at_stand(tab: BrowserTab, code: Str) {
+pub fn open_at_stand(tab: BrowserTab, code: Str) {
   tab.click("I have a ticket code")
   enter_code(tab, code)
 }
