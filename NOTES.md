@@ -35,6 +35,8 @@ The screens:
 21. If I'm told that I'm back, then the line has me as back.
 22. One press never takes effect twice.
 23. While the page stays open, my countdown is never more than a minute or so behind, with or without a signal.
+24. A stand never shows me a message that was meant for someone before me.
+25. While I'm at a stand, I'm told if my press was refused or may not have been saved.
 
 ## Other rules
 - A reason has up to 140 characters, and can't be edited.
@@ -58,6 +60,8 @@ The screens:
 - An account can't be made a stand while it holds a ticket, in line or at a desk. A clerk has to be made a customer first, and a stand has to be undone before it's given a role. The codes that a stand issued outlast it.
 - A clerk may disable a stand, as they may a customer, but only an admin may withdraw its invitation.
 - A stand offers "Take a ticket" and "I have a ticket code", with no navigation, signing out or alerts. It returns to those on "Done", on "Cancel" in a form, or after 60 seconds without a touch or a key. It never remembers a code, and neither Back nor a reload brings back anything that was typed or shown.
+- Every message about what someone did at a stand goes when it returns to its choices, or is signed out. An answer that arrives after that shows nothing, though the press may still take effect.
+- A stand that has no connection says "This page couldn't be brought up to date. It will keep trying." until it has one. It also says so once an earlier person's press has gone unanswered for 30 seconds, since that holds up every other request. Someone whose own press is held up behind it is told that it's waiting, and then that it may not have been saved.
 - A browser that was a stand when its session ended says "This stand is signed out. Please ask a clerk." at every address but /screen, and offers only signing in, without "Forgot your password?". That lasts until anyone signs in there.
 - Above those choices, while the line is open, a stand shows "In line now" and "Likely wait" as an account sees them before joining.
 - If an admin disables someone who holds a ticket, the ticket stays.

@@ -52,7 +52,8 @@ The proofs cover the server, and the arithmetic of estimates. That a button send
 | Only an admin makes or undoes a stand. An account that holds a ticket isn't made one, and a stand doesn't get one | Proved for every change |
 | A stand is never a clerk or an admin | Checked as every change is saved, and proved of the three requests that give a role or make a stand |
 | A code isn't on the server's disk or in its log | Only tested |
-| A stand's screen keeps nothing of the last person | Only tested, for their name, reason and code, and also once its session has ended. An error message does stay (see REVIEWS.md) |
+| A stand's screen keeps nothing of the last person | Only tested, for their name, reason, code and messages, and also once its session has ended |
+| While you're at a stand, you're told if your press was refused or may not have been saved | Only tested |
 
 | Privacy | How we know |
 |-|-|

@@ -1,7 +1,6 @@
 # Reviews
 
 Each review is as it was written. Of their bugs, these remain:
-- A stand's error message can outlast the person whom it was for (the first review's bug 2).
 - /people's Role filter counts a stand as a customer (part of the second review's bug 3).
 
 The owner has answered all of their questions. A stand whose session has ended now opens no codes, and the other rules stay as they were.

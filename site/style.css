@@ -10,6 +10,7 @@
 
 button.big { width: 100%; min-height: 3.25rem; font-size: 1.1rem; font-weight: 600 }
 .hint { display: flex; align-items: center; gap: .4rem; color: var(--muted-foreground); font-size: .85rem }
+.toast button:empty { display: none }  /* for walk_in.show_success */
 .stats dd { font-size: clamp(1.3rem, 3vw, 1.75rem) }
 .line-now { grid-template-columns: auto 1fr }
 .desk .stats > :last-child { grid-column: span 2 }

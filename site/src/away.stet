@@ -1,7 +1,6 @@
 // What a customer sees while they're out on an errand.
 import icons { Icon }
 import locale
-import widgets/toasts
 import ../../share/forecast { Place }
 import ../../share/lateness
 import ../../src/standing { Away, OwnTicket, Waiting }
@@ -10,6 +9,7 @@ import ./holding { Hold }
 import ./stubs { Stubs }
 import ./ticket_card { TicketCard }
 import ./waiting { Ahead, ClosingWarning, LeaveButton, WhoMayGoAhead }
+import ./walk_in
 import ./wording
 
 pub view WaitingAway(
@@ -22,9 +22,10 @@ pub view WaitingAway(
   action come_back() {
     queue if running  // so that each press is a new write
 
+    presser = walk_in.current
     places_lost = await holding.come_back(hold, ticket.id)
     if places_lost == 0 {
-      toasts.show("Welcome back. You've kept your place.", kind: :success)
+      walk_in.show_success("Welcome back. You've kept your place.", presser)
     }
   }
 

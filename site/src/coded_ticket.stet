@@ -3,11 +3,12 @@ import ../../src/standing { OwnTicket }
 import ./joining { Farewell }
 import ./layout { Field }
 import ./live_ticket { LiveTicket }
+import ./walk_in
 
 // `on.open` is only sent a code that works. `refusal` is about the last one that was open.
 pub view CodeForm(refusal: Text?, on.open: Text, children: view()) {
   fn open(code: Text) {
-    _ = await Server.standing.by_code(code)
+    _ = await walk_in.ask(() => await Server.standing.by_code(code))
     on.open(code)
   }
 

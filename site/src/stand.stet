@@ -4,45 +4,31 @@ import browser
 import icons { Icon }
 import notices
 import ../../share/slip { Slip }
+import ../../src/account { UserName }
 import ../../src/board { Board }
-import ../../src/tickets
+import ../../src/tickets { Reason }
 import ./coded_ticket { CodedTicket, CodeForm }
 import ./joining { LineNow }
 import ./layout { Field }
 import ./printed_slip { PrintedSlip }
 import ./sign_in { PasswordForm }
+import ./walk_in { StandMessages }
 
 const idle_seconds = 60
 
 type Step = choosing | taking | issued(Slip) | entering(refusal: Text?) | opened(code: Text)
 
-var has_been_stand = false
-
-// Stet quotes typing that it thinks was lost, which here would be the last person's. It may do so
-// after the stand has gone, as on Back or when an admin undoes it.
-task drop_quotes {
-  run while @has_been_stand
-  restart on notices.all
-
-  for notice in notices.all {
-    if notice.kind is :text_removed | :unsaved_work { notice.choose(:dismiss) }
-  }
-}
-
 pub view Stand() {
-  var person = 0
-
   // This outlasts each person, so that the figures don't appear under the next one's finger.
   live numbers = Server.board.numbers()
 
   task live { await Server.follow_changes() }
 
-  task note_stand { @has_been_stand = true }
-
   <title>"Take a ticket"</title>
   <main class="flow customer">
     // Each person gets a new view, so a reply that comes late can't reach the next one.
-    <Steps key={@person} numbers={@numbers} on.done={@person += 1}/>
+    <Steps key={walk_in.current} numbers={@numbers} on.done={walk_in.see_off()}/>
+    <StandMessages/>
   </main>
 }
 
@@ -53,6 +39,7 @@ pub view SignedOutStand() {
       <h1>"This stand is signed out. Please ask a clerk."</h1>
       <PasswordForm/>
     </div>
+    <StandMessages/>
   </main>
 }
 
@@ -104,6 +91,13 @@ view Steps(numbers: Board?, on.done) {
 }
 
 view Choices(numbers: Board?, on.choose: Step) {
+  // Nobody is here to be told anything.
+  task stay_clear {
+    restart on notices.all
+
+    walk_in.clear_messages()
+  }
+
   <div class="stack joining choices">
     <h1>"Welcome"</h1>
     if numbers is some(shown) and shown.is_open {
@@ -121,11 +115,12 @@ view Choices(numbers: Board?, on.choose: Step) {
 }
 
 view TicketForm(on.issue: Slip, on.cancel) {
-  <form
-    class="card joining"
-    data-never-store=""
-    on.submit={on.issue(Slip.from_text(await Server.tickets.issue_at_stand(form)))}
-  >
+  fn issue(name: UserName, reason: Reason) {
+    slip = await walk_in.save(() => await Server.tickets.issue_at_stand(name, reason))
+    on.issue(Slip.from_text(slip))
+  }
+
+  <form class="card joining" data-never-store="" on.submit={await issue(form)}>
     <h1>"Join the line"</h1>
     <Field label="Your name" name="name" required autofocus autocomplete="off"/>
     <Field label="What do you need?" name="reason" required autocomplete="off"/>
