@@ -1,5 +1,5 @@
 import tasks
-import test_tabs { open_tab }
+import test_tabs { BrowserTab, css, open_tab }
 import server/scenarios { TestClient, anonymous, checkpoint }
 import ../share/slip { Slip }
 import ./account { joined, mailed_code, signed_in }
@@ -314,5 +314,46 @@ test "one of several stands and accounts gets the 450th place, and a clerk the r
     issue_on_paper_until(kim, 500)
     expect at_stand(doors[0]) fails e
       and e.message == "The line is full. Please try again in a while."
+  })
+}
+
+// ## The Role filter
+
+const filter_choice = "label:has([type=checkbox])"
+
+fn roles_offered(tab: BrowserTab) -> List<Text> {
+  tab.click("Filter by Role")
+  offered = tab.texts(css(filter_choice))
+  tab.press("escape")
+  offered
+}
+
+// The names that are listed while just that role is chosen.
+fn listed_under(tab: BrowserTab, role: Str) -> List<Text> {
+  choice = css(filter_choice, showing: role)
+  tab.click("Filter by Role")
+  tab.click(choice)
+  names = tab.texts(css("tbody .described strong"))
+  tab.click(choice)
+  tab.press("escape")
+  names.sorted()
+}
+
+test "the Role filter counts and lists a stand apart from customers" with scenarios, test_tabs {
+  play(() => {
+    _ = (clerk("kim"), invited("ann"), stand())
+    office = signed_in("admin").open_tab("/people")
+    for change in ["Disable", "Enable"] {
+      expect roles_offered(office) == ["Customer 1", "Stand 1", "Clerk 1", "Admin 1"]
+      expect listed_under(office, "Customer") == ["ann"]
+      expect listed_under(office, "Stand") == ["door"]
+      office.click("Actions for door@example.com")
+      office.click(change)
+    }
+
+    office.click("Actions for door@example.com")
+    office.click("Make customer")
+    expect roles_offered(office) == ["Customer 2", "Stand 0", "Clerk 1", "Admin 1"]
+    expect listed_under(office, "Customer") == ["ann", "door"]
   })
 }
