@@ -357,3 +357,39 @@ test "the Role filter counts and lists a stand apart from customers" with scenar
     expect listed_under(office, "Customer") == ["ann", "door"]
   })
 }
+
+test "every sort of account is counted and listed under just the word that its Role cell begins with"
+    with scenarios, test_tabs {
+  set_time_limit(120s)
+  play(() => {
+    admin = signed_in("admin")
+    for word in ["customer", "stand", "clerk", "admin"] {
+      role = Role.from_name(word) else :customer
+      for state in ["joined", "invited", "disabled", "both"] {
+        name = "{word}-{state}"
+        if state is "invited" | "both" {
+          admin.send(Server.people.invite(name, "{name}@example.com", role))
+        } else {
+          _ = invited(name, role)
+        }
+
+        id = id_of(admin, name)
+        if word == "stand" { admin.send(Server.people.set_stand(id, true)) }
+        if state is "disabled" | "both" { admin.send(Server.people.set_disabled(id, true)) }
+      }
+    }
+
+    tab = signed_in(each("admin", "clerk-joined")).open_tab("/people")
+    all_rows = rows(tab).map(row => row.words().list().map(it => Text(it)))
+    var counted = 0
+    for offer in roles_offered(tab) {
+      (label, count) = offer.cut(' ')
+      expected = all_rows.filter(it => it[2].replace(",", "") == label.lower_ascii())
+      expect listed_under(tab, label) == expected.map(it => copy it[0]).sorted()
+      expect count?.to_int() == expected.size
+      counted += expected.size
+    }
+
+    expect counted == 17 and all_rows.size == 17
+  })
+}
