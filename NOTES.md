@@ -76,4 +76,5 @@ The screens:
 - Alerts have to be switched on after each reload, and need the ticket's screen to stay open. Without a connection, the countdown and the reminder to head back go on.
 - Going back to a ticket's screen without a connection, by Back or by a link, shows the ticket as it was last seen there, with its countdown, and says that it may be out of date. A reload without a connection shows nothing. A stand never shows a ticket from memory.
 - A search lists the rows that show each of its words, ignoring case and accents. It reads a ticket's number, name and reason, and in /log its clerk and outcome, but no time, nor /desk's status. At /people it reads the whole row. A comma also matches a point, so "1,5" finds "1.5".
+- The Role filter at /people offers "Customer", "Stand", "Clerk" and "Admin", and the Role column sorts in that order. A stand is only under "Stand", and being invited or disabled doesn't move an account.
 - The log keeps names and reasons for good. Its days are in the clerk's time zone, and its averages cover those who were served, with errands counted as waiting.

@@ -17,7 +17,7 @@ Then open http://127.0.0.1:8081, and sign in as that admin. To be a customer too
 
 ## What's proved, and what's only tested
 
-The proofs cover the server, and the arithmetic of estimates. That a button sends the right request, and that a screen shows the right thing, are only tested. That includes what a press does after lost replies, the countdown without a signal, links and searches. [REVIEWS.md](REVIEWS.md) lists the bugs that are known there. You're back when the server hears "I'm back", so an outage can make you late.
+The proofs cover the server, and the arithmetic of estimates. That a button sends the right request, and that a screen shows the right thing, are only tested. That includes what a press does after lost replies, the countdown without a signal, links, searches and filters. You're back when the server hears "I'm back", so an outage can make you late.
 
 "Every change" is any that the server can make, including by code that's added later.
 

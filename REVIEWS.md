@@ -1,7 +1,6 @@
 # Reviews
 
-Each review is as it was written. Of their bugs, these remain:
-- /people's Role filter counts a stand as a customer (part of the second review's bug 3).
+Each review is as it was written. All of their bugs have been fixed.
 
 The owner has answered all of their questions. A stand whose session has ended now opens no codes, and the other rules stay as they were.
 

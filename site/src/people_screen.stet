@@ -22,17 +22,28 @@ view PeopleScreen() at "/people" in Shell {
   </main>
 }
 
-// `status` is what the Role cell says. A search goes by that, and the order and the filter by the
-// role.
-data Row { person: Person, status: Text }
+// A stand's saved role is a customer's, but here it has one of its own.
+type ShownRole = customer | stand | clerk | admin
+
+table shown_role(role: Role, is_stand: Bool) -> ShownRole {
+  _         | true  => :stand
+  :customer | false => :customer
+  :clerk    | false => :clerk
+  :admin    | false => :admin
+}
+
+// `status` is what the Role cell says. A search goes by that, and the order and the filter by
+// `role`.
+data Row { person: Person, role: ShownRole, status: Text }
 
 Row is fields.Fields
 
 fn row_of(person: Person) -> Row {
-  var status: Text = if person.is_stand { "stand" } else { person.role.name }
+  role = shown_role(person.role, person.is_stand)
+  var status: Text = role.name
   if person.is_invited { status += ", invited" }
   if person.is_disabled { status += ", disabled" }
-  Row { person, status }
+  Row { person, role, status }
 }
 
 view PeopleTable(everyone: List<Person>, is_admin: Bool) {
@@ -41,22 +52,16 @@ view PeopleTable(everyone: List<Person>, is_admin: Bool) {
     data_table.column("person.name", "Name", cell_class: "wrap", also_shows: [
       "person.email", "status",
     ]),
-    data_table.column(
-      "person.role",
-      "Role",
-      filter: true,
-      cell_class: "card-top",
-      searchable: false,
-    ),
+    data_table.column("role", "Role", filter: true, cell_class: "card-top", searchable: false),
     data_table.actions_column("Actions"),
   ]
-  live table = data_table.table(@rows, row => row.person.id, @columns, default_sort: "-person.role")
+  live table = data_table.table(@rows, row => row.person.id, @columns, default_sort: "-role")
 
   <data_table.DataTable table={@table} label="Accounts">
     view cell(row, field) {
       match field {
         "person.name" => <Described title={row.person.name} detail={row.person.email}/>
-        "person.role" => "{row.status}"
+        "role" => "{row.status}"
         else => if row.person.may_change { <PersonMenu person={row.person} is_admin={is_admin}/> }
       }
     }
